@@ -1,0 +1,35 @@
+import ./profile { Profile }
+import ./samples { sample }
+
+const chert = sample("chert", Profile {
+  grain: :always(:very_fine),
+  acid: :always(:no_fizz),
+  hardness: :always(:hard),
+})
+
+const lime = sample("lime", Profile {
+  grain: :always(:very_fine),
+  acid: :always(:brisk_fizz),
+  hardness: :always(:firm),
+})
+
+const silt =
+  sample("silt", Profile { grain: :between(:very_fine, :fine), hardness: :always(:firm) })
+
+const slate = sample("slate", Profile {
+  grain: :always(:very_fine),
+  acid: :always(:no_fizz),
+  hardness: :always(:firm),
+})
+
+test "neither an overlapping range nor a missing record is decisive" {
+  expect decisive_tests(chert, lime) == [:acid, :hardness]
+  expect decisive_tests(chert, silt) == [:hardness]
+  expect decisive_tests(lime, silt).is_empty()
+}
+
+test "the lookalike has the fewest decisive tests, and then the most alike readings" {
+  expect closest_lookalike([chert, lime, silt], chert) == silt
+  expect closest_lookalike([chert, lime, silt, slate], chert) == slate
+  expect closest_lookalike([chert], chert) is none
+}
