@@ -1,0 +1,13 @@
+// The Wyndrow district, which is invented, as are all of its rocks.
+import ../rules/unit { Unit }
+import ./carboniferous
+import ./permian
+
+// The units are in the order of the column, with the youngest first.
+pub const units: List<Unit> = permian.units + carboniferous.units
+
+pub fn find(code: Str) -> Unit? { units.first_where(unit => unit.code == code) }
+
+pub fn above(unit: Unit) -> Unit? { units.get((try units.find(unit)) - 1) }
+
+pub fn below(unit: Unit) -> Unit? { units.get((try units.find(unit)) + 1) }

@@ -1,0 +1,23 @@
+import ../rules/lookalike { decisive_tests }
+
+test "every record is filed under its own test" {
+  expect units.filter(unit => not unit.profile.is_well_formed()).is_empty()
+}
+
+test "no two units share a code or a name" {
+  expect Set.of(units.map(unit => unit.code)).size == units.size
+  expect Set.of(units.map(unit => unit.name)).size == units.size
+}
+
+test "any two units can be told apart, even on a weathered face" {
+  for i, a in units {
+    for b in units[..i] { expect decisive_tests(a, b).any(test => test != :color) }
+  }
+}
+
+test "a unit's neighbors are the next younger and the next older" {
+  chert = find("Ct") else panic("the chert is missing")
+  expect above(chert)?.name == "Lantern Shale"
+  expect below(chert)?.name == "Highscar Limestone"
+  expect above(units[0]) is none and below(units[units.size - 1]) is none
+}
