@@ -171,7 +171,7 @@ pub const units: List<Unit> = [
       fossils: :one_of([:barren, :burrows]),
       acid: :always(:powder_fizz),
       hardness: :always(:firm),
-      fracture: :one_of([:blocky, :conchoidal]),
+      fracture: :always(:conchoidal),
       magnetism: :unrecorded,
     },
     locality: "Millbeck weir",

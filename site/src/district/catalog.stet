@@ -1,10 +1,14 @@
 // The Wyndrow district, which is invented, as are all of its rocks.
 import ../rules/unit { Unit }
 import ./carboniferous
+import ./devonian
+import ./ordovician
 import ./permian
+import ./silurian
 
 // The units are in the order of the column, with the youngest first.
-pub const units: List<Unit> = permian.units + carboniferous.units
+pub const units: List<Unit> =
+  permian.units + carboniferous.units + devonian.units + silurian.units + ordovician.units
 
 pub fn find(code: Str) -> Unit? { units.first_where(unit => unit.code == code) }
 
