@@ -50,7 +50,7 @@ pub fn Notes.after(self, choice: Choice) -> Notes {
   match choice {
     :reading(reading) => Notes { ..self, readings: @readings_except(reading.test) + [reading] }
     :untried(test) => Notes { ..self, readings: @readings_except(test) }
-    :surface(surface) => Notes { ..self, surface }
+    :surface(surface) => Notes { ..copy self, surface }
   }
 }
 

@@ -1,0 +1,59 @@
+// The units that still fit, and why each of the others doesn't.
+import ../district/catalog
+import ../notebook
+import ../rules/narrowing { conflicts, fits }
+import ../rules/unit { Unit }
+import ../wording
+
+pub view Candidates() {
+  live ruled_out = catalog.units.filter(unit => not fits(unit, notebook.notes))
+
+  <section id="candidates" aria-label="Candidates">
+    <header class="ruled-heading">
+      <h2 id="tally" aria-live="polite">
+        {wording.tally(notebook.candidates.size, catalog.units.size)}
+      </h2>
+    </header>
+    <ul>
+      for unit in notebook.candidates { <Candidate unit={unit}/> }
+    </ul>
+    if not @ruled_out.is_empty() {
+      <details>
+        <summary>"{@ruled_out.size} ruled out, and why"</summary>
+        <ul>
+          for unit in @ruled_out { <RuledOut unit={unit}/> }
+        </ul>
+      </details>
+    }
+  </section>
+}
+
+view Candidate(unit: Unit) {
+  live unconfirmed =
+    notebook.notes.readings.filter(reading => unit.profile.record(reading.test) is :unrecorded)
+
+  <Entry unit={unit} class="candidate">
+    <small>"{unit.profile.color.text()} · {unit.profile.grain.text()}"</small>
+    for reading in @unconfirmed {
+      <small class="caveat">"Kept: no record for {reading.test.label.lower_ascii()}"</small>
+    }
+  </Entry>
+}
+
+view RuledOut(unit: Unit) {
+  <Entry unit={unit} class="ruled-out">
+    for reading in conflicts(unit, notebook.notes) {
+      <small>{wording.recorded(unit, reading.test)}</small>
+    }
+  </Entry>
+}
+
+view Entry(unit: Unit, children: view(), ...li) {
+  <li ...>
+    <div>
+      <span class="unit-name">{unit.name}</span>
+      children()
+    </div>
+    <span class="code">{unit.code}</span>
+  </li>
+}

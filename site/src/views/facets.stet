@@ -1,0 +1,56 @@
+// The choices for each test, with how many units each would leave.
+import ../notebook
+import ../rules/field_tests { FieldTest }
+import ../rules/notes { Choice, Surface }
+
+pub view Facets() {
+  <section id="observations" aria-label="Observations">
+    <header class="ruled-heading"><h2>"What you observe"</h2></header>
+    <div class="facets">
+      <fieldset id="facet-surface" class="surface">
+        <legend>"Surface"</legend>
+        for surface in Surface.all {
+          <Option group="surface" choice={:surface(surface)} label={surface.label}/>
+        }
+      </fieldset>
+      for test in FieldTest.all { <Facet test={test}/> }
+    </div>
+  </section>
+}
+
+view Facet(test: FieldTest) {
+  live is_ignored = not notebook.notes.trusts(test)
+
+  <fieldset id="facet-{test.name}" class.ignored={@is_ignored}>
+    <legend>
+      {test.label}
+      if @is_ignored { <small class="remark">"ignored: weathered"</small> }
+    </legend>
+    <Option group="facet-{test.name}" choice={:untried(test)} label="Not tried"/>
+    for reading in test.readings() {
+      <Option
+        group="facet-{test.name}"
+        choice={:reading(reading)}
+        label={reading.label}
+        hint={reading.hint}
+      />
+    }
+  </fieldset>
+}
+
+// A choice that leaves nothing can still be made, since it may be just what she saw.
+view Option(group: HtmlName, choice: Choice, label: Str, hint: Str = "") {
+  live count = notebook.count_after(choice)
+
+  <label class="option" class.untried={choice is :untried(_)} class.dead-end={@count == 0}>
+    <input
+      type="radio"
+      name={group}
+      checked={notebook.notes.has_chosen(choice)}
+      on.change={notebook.choose(choice)}
+    />
+    <span class="name">{label}</span>
+    if not hint.is_empty() { <span class="hint">{hint}</span> }
+    <span class="count">"{@count}"</span>
+  </label>
+}

@@ -1,0 +1,22 @@
+// The main screen, where an outcrop is narrowed down.
+import ./candidates { Candidates }
+import ./facets { Facets }
+
+pub view Register() {
+  <main class="register">
+    <title>"Outcrop Identification Register"</title>
+    <header class="masthead">
+      <div>
+        <p class="eyebrow">"Geological Survey of the Wyndrow District"</p>
+        <h1>"Outcrop Identification Register"</h1>
+      </div>
+      <p class="lede">
+        "Which unit are you standing on? Note what you can see, and the register names the test that best splits what's left."
+      </p>
+    </header>
+    <div class="desk">
+      <Facets/>
+      <Candidates/>
+    </div>
+  </main>
+}
