@@ -12,7 +12,8 @@
 
 body { background: var(--paper); }
 
-h1, h2 { font-weight: 600; letter-spacing: 0; }
+h1, h2, h3, p { margin: 0; }
+h1, h2, h3 { font-family: var(--font-heading); font-weight: 600; letter-spacing: 0; }
 
 .eyebrow {
   font: 600 0.72rem/1.4 var(--font-sans);

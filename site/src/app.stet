@@ -1,6 +1,10 @@
 import site
+import ./drawing/hatching { Hatchings }
 import ./views/register { Register }
 
 const config = site.Config { base: "./" }
 
-view Page() { <Register/> }
+view Page() {
+  <Hatchings/>
+  <Register/>
+}

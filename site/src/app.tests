@@ -71,3 +71,12 @@ test "saved notes with two readings for one test are set aside" {
   tab.reload()
   expect ticked(tab) == ["Fresh"] and shown(tab).size == 24
 }
+
+test "the section keeps just the candidates in color, each with its own hatching" {
+  tab = open_tab("/")
+  observe(tab, [:gray, :very_fine, :hard])
+  expect tab.texts(css(".band:not(.faded) text")) == ["Ot", "Or", "Db", "Ct"]
+  expect tab.count(css(".band.faded")) == 20
+  observe(tab, [:crinoids])
+  expect tab.attribute(css(".band:not(.faded) .outline"), "fill") == "url(#hatch-chert)"
+}

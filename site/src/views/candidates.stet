@@ -1,5 +1,6 @@
 // The units that still fit, and why each of the others doesn't.
 import ../district/catalog
+import ../drawing/hatching { Swatch }
 import ../notebook
 import ../rules/narrowing { conflicts, fits }
 import ../rules/unit { Unit }
@@ -50,6 +51,7 @@ view RuledOut(unit: Unit) {
 
 view Entry(unit: Unit, children: view(), ...li) {
   <li ...>
+    <Swatch unit={unit}/>
     <div>
       <span class="unit-name">{unit.name}</span>
       children()

@@ -14,6 +14,7 @@ legend {
   width: 100%;
   min-height: 1.7rem;
   margin-bottom: 0.2rem;
+  padding: 0;
   border-bottom: 1px solid var(--rule);
   font-weight: 700;
 }

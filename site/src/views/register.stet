@@ -1,4 +1,7 @@
 // The main screen, where an outcrop is narrowed down.
+import ../district/catalog
+import ../drawing/cross_section { CrossSection }
+import ../notebook
 import ./candidates { Candidates }
 import ./facets { Facets }
 
@@ -14,6 +17,7 @@ pub view Register() {
         "Which unit are you standing on? Note what you can see, and the register names the test that best splits what's left."
       </p>
     </header>
+    <CrossSection units={catalog.units} candidates={notebook.candidates}/>
     <div class="desk">
       <Facets/>
       <Candidates/>

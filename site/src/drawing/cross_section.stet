@@ -1,0 +1,27 @@
+// A section across the district, on which the units that are ruled out fade.
+import ../rules/unit { Unit }
+import ./hatching { Hatched, PeriodKey }
+import ./section_shapes { bands, height, width }
+
+pub view CrossSection(units: [Unit], candidates: [Unit]) {
+  <figure>
+    <svg
+      viewBox="0 0 {width} {height}"
+      role="img"
+      aria-label="A section across the district, with the candidates in color"
+    >
+      for band in bands(units) key band.unit.code {
+        <g class="band" class.faded={not candidates.has(band.unit)}>
+          <g transform="rotate(45)"><Hatched unit={band.unit} outline={band.outline()}/></g>
+          <text x={band.crest.x} y={band.crest.y - 10}>{band.unit.code}</text>
+        </g>
+      }
+    </svg>
+    <figcaption>
+      <span>
+        "From the Hoarstones east to Saltcote, not to scale. Units fade as you rule them out."
+      </span>
+      <PeriodKey/>
+    </figcaption>
+  </figure>
+}
