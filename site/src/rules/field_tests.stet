@@ -1,4 +1,5 @@
 // The tests that can be made at an outcrop, the results that each can give, and the kit it takes.
+import json { Json }
 
 pub table Tool | label: Str    | phrase: Str {
   lens         | "Hand lens"   | "a hand lens"
@@ -7,6 +8,8 @@ pub table Tool | label: Str    | phrase: Str {
   hammer       | "Hammer"      | "a hammer"
   magnet       | "Magnet"      | "a magnet"
 }
+
+pub Tool is Json
 
 pub table FieldTest | label: Str   | tool: Tool? | prompt: Str {
   color             | "Color"      | none        | "Note the color"

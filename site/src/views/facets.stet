@@ -25,6 +25,9 @@ view Facet(test: FieldTest) {
     <legend>
       {test.label}
       if @is_ignored { <small class="remark">"ignored: weathered"</small> }
+      if test.tool is some(tool) and not notebook.kit.has(tool) {
+        <small class="remark">"needs {tool.phrase}"</small>
+      }
     </legend>
     <Option group="facet-{test.name}" choice={:untried(test)} label="Not tried"/>
     for reading in test.readings() {

@@ -20,8 +20,10 @@ h1 { font-size: clamp(1.6rem, 3vw, 2.2rem); line-height: 1.15; }
 
 .desk {
   display: grid;
-  grid-template-columns: minmax(0, 1.4fr) minmax(0, 1fr);
+  grid-template-columns: minmax(0, 1.35fr) minmax(0, 1.25fr) minmax(0, 1fr);
   align-items: start;
   gap: 1.5rem 2rem;
   margin-top: 0.75rem;
 }
+
+.guide { position: sticky; top: 0; display: grid; gap: 1rem; padding-top: 0.6rem; }

@@ -2,8 +2,10 @@
 import ../district/catalog
 import ../drawing/cross_section { CrossSection }
 import ../notebook
+import ./advice { Advice }
 import ./candidates { Candidates }
 import ./facets { Facets }
+import ./kit { Kit }
 
 pub view Register() {
   <main class="register">
@@ -20,6 +22,10 @@ pub view Register() {
     <CrossSection units={catalog.units} candidates={notebook.candidates}/>
     <div class="desk">
       <Facets/>
+      <div class="guide">
+        <Advice/>
+        <Kit/>
+      </div>
       <Candidates/>
     </div>
   </main>

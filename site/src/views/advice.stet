@@ -1,0 +1,73 @@
+// What to do next, given how many units still fit.
+import ../district/catalog
+import ../drawing/hatching { Swatch }
+import ../notebook
+import ../rules/field_tests { FieldTest, Reading }
+import ../rules/narrowing { candidates }
+import ../rules/next_test { best_test, missed_test, most_left }
+import ../rules/unit { Unit }
+
+pub view Advice() {
+  <section id="advice" class="advice" aria-label="Advice" tabindex="-1">
+    match notebook.candidates {
+      [] => <h2>"Nothing fits"</h2>
+      [unit] => <Identified unit={unit}/>
+      else => <Undecided/>
+    }
+  </section>
+}
+
+view Identified(unit: Unit) {
+  <p class="eyebrow">"One unit fits"</p>
+  <div class="identified"><Swatch unit={unit}/><h2>{unit.name}</h2></div>
+  <p>{unit.description}</p>
+  <p><strong>"To confirm it: "</strong>{unit.field_mark}</p>
+}
+
+view Undecided() {
+  if best_test(catalog.units, notebook.notes, notebook.kit) is some(test) {
+    <Suggestion test={test}/>
+  } else {
+    <p class="eyebrow">"No test left"</p>
+    <h2>"Nothing you can try separates these {notebook.candidates.size}"</h2>
+    <p>"Look for each one's field mark, or walk to a contact and identify the unit next to it."</p>
+    for unit in notebook.candidates {
+      <p class="field-mark"><strong>"{unit.name}: "</strong>{unit.field_mark}</p>
+    }
+  }
+  if missed_test(catalog.units, notebook.notes, notebook.kit) is some(test)
+      and test.tool is some(tool) {
+    <p class="missed">"With {tool.phrase}, the {test.label.lower_ascii()} test would do better."</p>
+  }
+}
+
+view Suggestion(test: FieldTest) {
+  live most = most_left(catalog.units, notebook.notes, test)
+  live remaining = notebook.candidates.size
+
+  <p class="eyebrow">"Best next test · {test.label}"</p>
+  <h2>{test.prompt}</h2>
+  <p class="promise">
+    if @most < @remaining {
+      "Whatever you find, at most {@most} of the {@remaining} will remain."
+    } else {
+      "No test you can make is sure to narrow these {@remaining}, but this one may."
+    }
+  </p>
+  <p class="muted">{field_tests.method(test)}</p>
+  <div class="outcomes" role="group" aria-label="Record what you find">
+    for reading in test.readings() { <Outcome reading={reading}/> }
+  </div>
+}
+
+view Outcome(reading: Reading) {
+  live left = candidates(catalog.units, notebook.notes.after(:reading(reading)))
+
+  <button class="plain outcome" on.click={notebook.choose(:reading(reading))}>
+    <span class="name">{reading.label}</span>
+    <span class="tiles">
+      for unit in @left { <Swatch unit={unit}/> }
+    </span>
+    <span class="count">"{@left.size}"</span>
+  </button>
+}

@@ -1,0 +1,59 @@
+import test_tabs { BrowserTab, css, open_tab }
+import ../steps { observe, pick, shown, ticked }
+
+with test_tabs
+
+fn heading(tab: BrowserTab) -> Text { tab.texts(css("#advice h2")).join("") }
+
+test "following the suggestions tells the gray, fine units apart" {
+  tab = open_tab("/")
+  observe(tab, [:gray, :very_fine])
+  expect heading(tab) == "Break off a piece"
+  expect tab.is_visible("Whatever you find, at most 5 of the 13 will remain.")
+  expect tab.texts(css(".outcome .count")) == ["1", "3", "5", "5"]
+  expect tab.count(css(".outcome:nth-child(2) .swatch")) == 3
+  tab.click(css(".outcome .name", text: "Conchoidal"))
+  expect shown(tab) == ["Ct", "Cd", "Cm", "Or", "Ot"]
+  expect heading(tab) == "Try a drop of acid"
+  tab.click(css(".outcome .name", text: "Brisk fizz"))
+  expect heading(tab) == "Dovecote Limestone"
+  expect ticked(tab) == ["Fresh", "Gray", "Very fine", "Brisk fizz", "Conchoidal"]
+}
+
+test "tests are skipped as the kit empties, and the kit outlasts a reload" {
+  tab = open_tab("/")
+  observe(tab, [:gray, :very_fine, :conchoidal])
+  tab.click("Dilute acid")
+  expect heading(tab) == "See if it scratches steel"
+  expect tab.texts(css("#facet-acid .remark")) == ["needs dilute acid"]
+  observe(tab, [:firm])
+  expect tab.is_visible("No test you can make is sure to narrow these 2, but this one may.")
+  observe(tab, [:medium_beds, :no_pull])
+  tab.reload()
+  expect heading(tab) == "Nothing you can try separates these 2"
+  expect tab.texts(css(".missed")) == ["With dilute acid, the acid test would do better."]
+  tab.click("Dilute acid")
+  expect heading(tab) == "Try a drop of acid" and tab.count(css(".missed")) == 0
+}
+
+test "putting a tool away keeps what was observed with it" {
+  tab = open_tab("/")
+  observe(tab, [:pebbly])
+  tab.click("Hand lens")
+  expect shown(tab) == ["Pb", "Cg", "Dc"]
+}
+
+test "color isn't suggested on a weathered surface" {
+  tab = open_tab("/")
+  observe(tab, [:soft, :crumbly])
+  expect heading(tab) == "Note the color"
+  pick(tab, "surface", "Weathered")
+  expect heading(tab) == "Try a drop of acid"
+}
+
+test "a double click on a result records just that result" {
+  tab = open_tab("/")
+  observe(tab, [:gray, :very_fine])
+  tab.double_click(css(".outcome .name", text: "Blocky"))
+  expect ticked(tab) == ["Fresh", "Gray", "Very fine", "Blocky"]
+}
