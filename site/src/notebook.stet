@@ -4,6 +4,7 @@ import ./district/catalog
 import ./rules/field_tests { Tool }
 import ./rules/narrowing
 import ./rules/notes { Choice, Notes }
+import ./rules/recheck
 
 live saved_notes = storage.slot("notes", Notes())
 live saved_kit = storage.slot<List<Tool>>("kit", Tool.all)
@@ -11,6 +12,7 @@ live saved_kit = storage.slot<List<Tool>>("kit", Tool.all)
 pub live notes = @saved_notes.value
 pub live kit = @saved_kit.value
 pub live candidates = narrowing.candidates(catalog.units, @notes)
+pub live rechecks = recheck.rechecks(catalog.units, @notes)
 
 pub fn choose(choice: Choice) { @saved_notes.change(it => it = it.after(choice)) }
 

@@ -8,6 +8,7 @@
   background: var(--card);
 }
 
+.advice.stuck { border-top-color: var(--destructive); }
 .advice :global(h2) { font-size: 1.6rem; line-height: 1.15; }
 .promise { font-weight: 600; }
 .missed { font-style: italic; color: var(--muted-foreground); }

@@ -6,11 +6,18 @@ import ../rules/field_tests { FieldTest, Reading }
 import ../rules/narrowing { candidates }
 import ../rules/next_test { best_test, missed_test, most_left }
 import ../rules/unit { Unit }
+import ./nothing_fits { NothingFits }
 
 pub view Advice() {
-  <section id="advice" class="advice" aria-label="Advice" tabindex="-1">
+  <section
+    id="advice"
+    class="advice"
+    class.stuck={notebook.candidates.is_empty()}
+    aria-label="Advice"
+    tabindex="-1"
+  >
     match notebook.candidates {
-      [] => <h2>"Nothing fits"</h2>
+      [] => <NothingFits/>
       [unit] => <Identified unit={unit}/>
       else => <Undecided/>
     }

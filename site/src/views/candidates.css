@@ -18,3 +18,4 @@ small, .code { font-size: 0.78rem; color: var(--muted-foreground); }
 .unit-name { font: 600 1.05rem/1.25 var(--font-heading); }
 .caveat { color: var(--warning); }
 details { margin-top: 0.75rem; padding: 0; border: 0; background: none; }
+.none { padding-top: 0.75rem; }

@@ -15,6 +15,9 @@ pub view Candidates() {
         {wording.tally(notebook.candidates.size, catalog.units.size)}
       </h2>
     </header>
+    if notebook.candidates.is_empty() {
+      <p class="none muted">"No unit in the district matches all of your observations."</p>
+    }
     <ul>
       for unit in notebook.candidates { <Candidate unit={unit}/> }
     </ul>

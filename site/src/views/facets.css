@@ -47,6 +47,8 @@ legend {
   color: var(--foreground);
 }
 
+.suspect { --primary: var(--destructive); }
+.suspect .remark { font-weight: 700; color: var(--destructive); }
 .ignored .option:not(.untried):has(:checked) .name { text-decoration: line-through; }
 
 @container (width < 12.5rem) {

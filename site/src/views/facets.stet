@@ -20,12 +20,17 @@ pub view Facets() {
 
 view Facet(test: FieldTest) {
   live is_ignored = not notebook.notes.trusts(test)
+  live is_suspect =
+    notebook.rechecks.any(recheck => recheck.readings.any(reading => reading.test == test))
 
-  <fieldset id="facet-{test.name}" class.ignored={@is_ignored}>
+  <fieldset id="facet-{test.name}" class.ignored={@is_ignored} class.suspect={@is_suspect}>
     <legend>
       {test.label}
-      if @is_ignored { <small class="remark">"ignored: weathered"</small> }
-      if test.tool is some(tool) and not notebook.kit.has(tool) {
+      if @is_suspect {
+        <small class="remark">"recheck"</small>
+      } else if @is_ignored {
+        <small class="remark">"ignored: weathered"</small>
+      } else if test.tool is some(tool) and not notebook.kit.has(tool) {
         <small class="remark">"needs {tool.phrase}"</small>
       }
     </legend>

@@ -1,0 +1,33 @@
+import test_tabs { css, open_tab }
+import ../steps { observe, shown, ticked }
+
+with test_tabs
+
+test "when nothing fits, the observations stay and the doubtful ones are flagged" {
+  tab = open_tab("/")
+  observe(tab, [:gray, :conchoidal, :brisk_fizz, :hard])
+  expect shown(tab).is_empty() and tab.is_visible("0 of 24 units fit")
+  expect ticked(tab) == ["Fresh", "Gray", "Brisk fizz", "Scratches steel", "Conchoidal"]
+  expect tab.texts(css(".recheck h3")) == ["Recheck acid", "Recheck hardness"]
+  expect tab.texts(css(".suspect input:checked + .name")) == ["Brisk fizz", "Scratches steel"]
+  expect tab.texts(css(".recheck:last-child strong")) == ["Dovecote Limestone"]
+  expect tab.texts(css(".recheck:last-child small")) == ["Hardness on record: only steel marks it"]
+  tab.click("Withdraw “Brisk fizz” (4)")
+  expect shown(tab) == ["Ct", "Or", "Ot", "Oq"] and tab.count(css(".suspect")) == 0
+}
+
+test "a doubtful color can be put down to weathering, and stays noted" {
+  tab = open_tab("/")
+  observe(tab, [:red, :graptolites])
+  tab.click("It's weathered (4)")
+  expect shown(tab) == ["Sw", "Sp", "Os", "Oq"]
+  expect ticked(tab) == ["Weathered", "Red", "Graptolites"]
+}
+
+test "two mistakes are withdrawn together" {
+  tab = open_tab("/")
+  observe(tab, [:black, :pebbly, :laminated, :graptolites, :brisk_fizz, :soft])
+  expect tab.texts(css(".recheck h3")) == ["Recheck grain size and acid"]
+  tab.click("Withdraw “Pebbly” and “Brisk fizz” (1)")
+  expect shown(tab) == ["Sp"]
+}
