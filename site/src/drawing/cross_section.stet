@@ -1,4 +1,6 @@
 // A section across the district, on which the units that are ruled out fade.
+import router
+import ../links
 import ../rules/unit { Unit }
 import ./hatching { Hatched, PeriodKey }
 import ./section_shapes { bands, height, width }
@@ -11,7 +13,13 @@ pub view CrossSection(units: [Unit], candidates: [Unit]) {
       aria-label="A section across the district, with the candidates in color"
     >
       for band in bands(units) key band.unit.code {
-        <g class="band" class.faded={not candidates.has(band.unit)}>
+        // A click is a shortcut for the unit's link in the list, which the keyboard can reach.
+        <g
+          class="band"
+          class.faded={not candidates.has(band.unit)}
+          data-tip={band.unit.name}
+          on.click={router.push(links.sheet(band.unit))}
+        >
           <g transform="rotate(45)"><Hatched unit={band.unit} outline={band.outline()}/></g>
           <text x={band.crest.x} y={band.crest.y - 10}>{band.unit.code}</text>
         </g>

@@ -1,6 +1,7 @@
 // What to do next, given how many units still fit.
 import ../district/catalog
 import ../drawing/hatching { Swatch }
+import ../links
 import ../notebook
 import ../rules/field_tests { FieldTest, Reading }
 import ../rules/narrowing { candidates }
@@ -29,6 +30,7 @@ view Identified(unit: Unit) {
   <div class="identified"><Swatch unit={unit}/><h2>{unit.name}</h2></div>
   <p>{unit.description}</p>
   <p><strong>"To confirm it: "</strong>{unit.field_mark}</p>
+  <a class="button primary" href={links.sheet(unit)}>"Open its survey sheet"</a>
 }
 
 view Undecided() {

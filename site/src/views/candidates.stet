@@ -1,6 +1,7 @@
 // The units that still fit, and why each of the others doesn't.
 import ../district/catalog
 import ../drawing/hatching { Swatch }
+import ../links
 import ../notebook
 import ../rules/narrowing { conflicts, fits }
 import ../rules/unit { Unit }
@@ -56,7 +57,7 @@ view Entry(unit: Unit, children: view(), ...li) {
   <li ...>
     <Swatch unit={unit}/>
     <div>
-      <span class="unit-name">{unit.name}</span>
+      <a class="unit-name" href={links.sheet(unit)}>{unit.name}</a>
       children()
     </div>
     <span class="code">{unit.code}</span>

@@ -1,0 +1,38 @@
+main { max-width: 70rem; margin: 0 auto; padding: 0.75rem clamp(0.5rem, 2.5vw, 2rem) 3rem; }
+nav { display: flex; justify-content: space-between; margin-bottom: 0.75rem; }
+
+article {
+  padding: clamp(1rem, 3vw, 2.25rem);
+  border: 4px double var(--foreground);
+  background: var(--card);
+}
+
+header { display: flex; align-items: center; justify-content: space-between; gap: 1rem; }
+h1 { font-size: clamp(1.7rem, 4vw, 2.6rem); line-height: 1.2; outline: none; }
+.symbol { padding: 0.5rem 0.9rem; border: 1.5px solid; font: 600 1.8rem/1.2 var(--font-heading); }
+
+dl {
+  display: grid;
+  grid-template-columns: repeat(auto-fit, minmax(8rem, 1fr));
+  gap: 0.6rem 1rem;
+  margin: 1rem 0 1.5rem;
+  padding: 0.7rem 0;
+  border-block: 1px solid var(--foreground);
+}
+
+dl > div { display: block; }
+dd { margin: 0; }
+
+.body { display: grid; grid-template-columns: minmax(0, 2fr) minmax(0, 3fr); gap: 1.5rem 2.5rem; }
+.account { display: grid; grid-template-columns: minmax(0, 1fr); align-content: start; gap: 1.25rem; }
+article :global(h2) { margin-bottom: 0.4rem; font-size: 1.2rem; }
+article :global(.prose) { font: 1.05rem/1.45 var(--font-heading); }
+
+@media screen and (width < 52rem) {
+  .body { grid-template-columns: minmax(0, 1fr); }
+}
+
+@media print {
+  main { padding: 0; }
+  nav { display: none; }
+}

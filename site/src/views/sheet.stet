@@ -1,0 +1,74 @@
+// A unit's survey sheet.
+import icons { Icon }
+import router
+import ../district/catalog
+import ../drawing/column { Column }
+import ../links
+import ../notebook
+import ../rules/narrowing { conflicts }
+import ../rules/unit { Unit }
+import ../wording
+
+pub view SheetScreen(code: Str) {
+  <main>
+    <nav>
+      <button class="ghost" on.click={router.return_to(links.register())}>
+        <Icon name={icons.arrow_left}/>"Back to the register"
+      </button>
+      <button class="ghost" on.click={Window.print()}><Icon name={icons.printer}/>"Print"</button>
+    </nav>
+    if catalog.find(code) is some(unit) {
+      <Sheet unit={unit}/>
+    } else {
+      <title>"No such unit"</title>
+      <h1>"The register has no unit with that symbol."</h1>
+    }
+  </main>
+}
+
+view Sheet(unit: Unit) {
+  <title>"{unit.name} · Outcrop Identification Register"</title>
+  <article>
+    <header>
+      <div>
+        <p class="eyebrow">"Geological Survey of the Wyndrow District · Unit sheet"</p>
+        <h1 tabindex="-1" autofocus>{unit.name}</h1>
+      </div>
+      <p class="symbol">{unit.code}</p>
+    </header>
+    <dl>
+      <Fact term="Age">{unit.period.label}</Fact>
+      <Fact term="Thickness">"{unit.meters} m"</Fact>
+      <Fact term="Type locality">{unit.locality}</Fact>
+      <Fact term="Your outcrop"><Verdict unit={unit}/></Fact>
+    </dl>
+    <div class="body">
+      <section>
+        <h2>"Position in the column"</h2>
+        <Column unit={unit}/>
+      </section>
+      <div class="account">
+        <section>
+          <h2>"Description"</h2>
+          <p class="prose">"{unit.description} {unit.field_mark}"</p>
+        </section>
+      </div>
+    </div>
+  </article>
+}
+
+view Fact(term: Str, children: view()) {
+  <div><dt class="eyebrow">{term}</dt><dd>children()</dd></div>
+}
+
+view Verdict(unit: Unit) {
+  live against = conflicts(unit, notebook.notes)
+
+  if notebook.notes.readings.is_empty() {
+    "Nothing observed yet"
+  } else if @against.is_empty() {
+    <span class="success">"Fits your observations"</span>
+  } else {
+    <span class="danger">"Ruled out by {wording.tests_of(@against)}"</span>
+  }
+}

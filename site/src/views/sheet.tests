@@ -1,0 +1,62 @@
+import test_tabs { css, open_tab }
+import ../steps { observe, shown }
+
+with test_tabs
+
+test "a candidate opens as a sheet, whose neighbors open too, and the notes are there on return" {
+  tab = open_tab("/")
+  observe(tab, [:conchoidal, :powder_fizz])
+  tab.click(css(".candidate a"))
+  expect tab.texts(css("h1")) == ["Millbeck Cementstone"]
+  expect tab.texts(css("dd"))
+    == ["Carboniferous", "55 m", "Millbeck weir", "Fits your observations"]
+  expect tab.texts(css(".above text")) == ["Above · 45 m", "Dovecote Limestone"]
+  expect tab.texts(css(".below text")) == ["Below · 70 m", "Thrushgill Flags"]
+  expect tab.texts(css(".contact-label")) == ["Gradational contact", "Unconformity"]
+  tab.click(css(".above a"))
+  expect tab.is_visible("Ruled out by acid")
+  tab.click("Back to the register")
+  expect shown(tab) == ["Cm"]
+}
+
+test "the column is drawn from the unit's rock, grain, contacts and depth" {
+  tab = open_tab("/?unit=Pb")
+  expect tab.attribute(css(".above .outline"), "fill") == "url(#hatch-sandstone)"
+  expect tab.attribute(css(".subject .outline"), "fill") == "url(#hatch-breccia)"
+  expect tab.attribute(css(".below .outline"), "fill") == "url(#hatch-coal)"
+  expect tab.attribute(css(".subject .top.gradational"), "d") == "M108 120h120"
+  expect tab.attribute(css(".below .base.sharp"), "d") == "M108 410h60"
+  expect tab.count(css(".subject .base.unconformity")) == 1
+
+  // It lies from 205 m to 230 m down, in a column of 1,849 m that's drawn from 10 to 410.
+  expect tab.attribute(css(".enlargement"), "d") == "M72 54.3L108 120V300L72 59.8z"
+}
+
+test "the ends of the column say why there's no neighbor" {
+  tab = open_tab("/?unit=Pm")
+  expect tab.count(css(".above")) == 0 and tab.is_visible("Top removed by erosion")
+  tab.visit("/?unit=Oq")
+  expect tab.count(css(".below")) == 0 and tab.is_visible("Base not seen")
+}
+
+test "an unknown symbol gets a sentence and a way back" {
+  tab = open_tab("/?unit=Zz")
+  expect tab.is_visible("The register has no unit with that symbol.")
+  tab.click("Back to the register")
+  expect shown(tab).size == 24
+}
+
+test "a sheet opens at its top, and Back returns to the same place in the list" {
+  tab = open_tab("/")
+  tab.resize(1280, 500)
+  tab.click(css(".candidate:last-child a"))
+  expect tab.bounding_box("Back to the register").y >= 0
+  tab.click("Back to the register")
+  expect 0 <= tab.bounding_box(css(".candidate:last-child a")).y < 500
+}
+
+test "a unit opens from the section too" {
+  tab = open_tab("/")
+  tab.click(css(".band text", text: "Sg"))
+  expect tab.texts(css("h1")) == ["Brannock Graywacke"]
+}
