@@ -42,7 +42,8 @@ pub view Column(unit: Unit) {
       }
     </svg>
     <figcaption>
-      "Left, the district's whole column, to scale. Right, this part of it enlarged, where a wider block has coarser grains."
+      "Left, the district's whole column, to scale. Right, this part of it, not to scale. "
+      "A wider block has coarser grains."
     </figcaption>
   </figure>
 }

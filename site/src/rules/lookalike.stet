@@ -17,8 +17,8 @@ pub fn decisive_tests(a: Unit, b: Unit) -> List<FieldTest> {
   FieldTest.all.filter(test => is_decisive(test, a, b))
 }
 
-// The other unit that the fewest tests tell from this one. Among those that tie, it's the one that
-// differs on the fewest readings.
+// The other unit that the fewest tests tell from this one. A tie goes to one that could pass for it
+// at a glance, and then to the one that differs on the fewest readings.
 pub fn closest_lookalike(units: [Unit], unit: Unit) -> Unit? {
   claim if result is some(closest) { units.has(closest) and closest.code != unit.code }
   claim every other in units {
@@ -29,7 +29,17 @@ pub fn closest_lookalike(units: [Unit], unit: Unit) -> Unit? {
   }
 
   others = units.filter(other => other.code != unit.code)
-  others.min_by(other => (decisive_tests(unit, other).size, differing_readings(unit, other)))
+  others.min_by(
+    other => (
+      decisive_tests(unit, other).size,
+      differs_at_a_glance(unit, other),
+      differing_readings(unit, other),
+    )
+  )
+}
+
+fn differs_at_a_glance(a: Unit, b: Unit) -> Bool {
+  is_decisive(:color, a, b) or is_decisive(:grain, a, b)
 }
 
 fn differing_readings(a: Unit, b: Unit) -> Int {

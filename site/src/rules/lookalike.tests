@@ -33,3 +33,9 @@ test "the lookalike has the fewest decisive tests, and then the most alike readi
   expect closest_lookalike([chert, lime, silt, slate], chert) == slate
   expect closest_lookalike([chert], chert) is none
 }
+
+test "a unit that differs in grain is less of a lookalike than one that differs in acid" {
+  marl = sample("marl", Profile { ..slate.profile, acid: :between(:weak_fizz, :brisk_fizz) })
+  grit = sample("grit", Profile { ..slate.profile, grain: :always(:coarse) })
+  expect closest_lookalike([grit, marl, slate], slate) == marl
+}

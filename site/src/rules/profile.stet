@@ -21,6 +21,9 @@ pub fn Record.text(self) -> Text {
   match self {
     :unrecorded => "Not recorded"
     :always(only) => only.label
+    // These labels are whole clauses, so they need quotes.
+    :between(low, high) if low.test == :hardness =>
+      "From “{low.label.lower_ascii()}” to “{high.label.lower_ascii()}”"
     :between(low, high) => "{low.label} to {high.label.lower_ascii()}"
     :one_of(readings) => {
       var text = ""

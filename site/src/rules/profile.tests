@@ -22,6 +22,7 @@ test "a record reads as a phrase" {
   expect Record.unrecorded.text() == "Not recorded"
   expect Record.always(:hard).text() == "Scratches steel"
   expect Record.between(:very_fine, :medium).text() == "Very fine to medium"
+  expect Record.between(:firm, :hard).text() == "From “only steel marks it” to “scratches steel”"
   expect Record.one_of([:gray, :buff]).text() == "Gray or buff"
   expect Record.one_of([:gray, :green, :buff]).text() == "Gray, green or buff"
 }

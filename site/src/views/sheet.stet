@@ -5,9 +5,11 @@ import ../district/catalog
 import ../drawing/column { Column }
 import ../links
 import ../notebook
+import ../rules/lookalike { closest_lookalike }
 import ../rules/narrowing { conflicts }
 import ../rules/unit { Unit }
 import ../wording
+import ./comparison { Comparison }
 
 pub view SheetScreen(code: Str) {
   <main>
@@ -52,6 +54,9 @@ view Sheet(unit: Unit) {
           <h2>"Description"</h2>
           <p class="prose">"{unit.description} {unit.field_mark}"</p>
         </section>
+        if closest_lookalike(catalog.units, unit) is some(other) {
+          <Comparison unit={unit} other={other}/>
+        }
       </div>
     </div>
   </article>

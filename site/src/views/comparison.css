@@ -1,0 +1,7 @@
+.tell { margin-bottom: 0.4rem; padding-left: 0.75rem; border-left: 3px solid var(--primary); }
+.decisive { font-weight: 700; color: var(--primary-text); }
+.noted { display: block; font-size: 0.75rem; }
+
+.characters { --background: var(--card); }
+.characters :global(:is(th, td)) { height: auto; min-width: 0; padding: 0.35rem 0.5rem; white-space: normal; }
+.characters :global(tr:has(.decisive)) { --row-background: var(--paper); }

@@ -1,0 +1,50 @@
+import test_tabs { css, open_tab }
+import ../steps { observe, pick }
+
+with test_tabs
+
+test "a sheet says how to tell the unit from its lookalike, and where that lies" {
+  tab = open_tab("/?unit=Cm")
+  expect tab.texts(css(".lookalike a")) == ["Dovecote Limestone"]
+  expect tab.texts(css(".tell"))
+    == ["Try a drop of acid. This unit: fizz only as powder. The lookalike: brisk fizz."]
+  expect tab.texts(css(".decisive")) == ["Fizz only as powder", "Brisk fizz"]
+  expect tab.has_text(css(".whereabouts"), "lies directly above")
+  tab.click(css(".lookalike a"))
+  expect tab.has_text(css(".whereabouts"), "The Millbeck Cementstone lies directly below")
+
+  // The ten units from the Tindle Chert to the Withen Siltstone lie between these two.
+  tab.visit("/?unit=Cs")
+  expect tab.has_text(css(".whereabouts"), "The Pencil Gill Shale lies 868 m below")
+  tab.click(css(".lookalike a"))
+  expect tab.has_text(css(".whereabouts"), "The Lantern Shale lies 868 m above")
+}
+
+test "the table has each record, with her own observations beside them" {
+  tab = open_tab("/")
+  observe(tab, [:buff, :brisk_fizz, :hard])
+  pick(tab, "surface", "Weathered")
+  tab.visit("/?unit=Sw")
+  expect tab.texts(css(".own")) == [
+    "Gray",
+    "Very fine to fine",
+    "Laminated to thin beds",
+    "None found, graptolites or burrows",
+    "Not recorded",
+    "Only steel marks it",
+    "Blocky",
+    "No pull",
+  ]
+  expect tab.texts(css(".noted"))
+    == ["You noted: buff, weathered", "You noted: brisk fizz", "But you noted: scratches steel"]
+}
+
+test "every unit's sheet has a column, and a test that parts it from its lookalike" {
+  set_time_limit(120s)
+  tab = open_tab("/")
+  for unit in catalog.units {
+    tab.visit("/?unit={unit.code}")
+    expect tab.attribute(css(".subject .outline"), "fill") == "url(#hatch-{unit.rock.name})"
+    expect tab.count(css(".tell")) > 0
+  }
+}
