@@ -1,5 +1,6 @@
 import router
 import site
+import widgets/toasts
 import widgets/tooltips
 import ./drawing/hatching { Hatchings }
 import ./views/register { Register }
@@ -9,6 +10,7 @@ const config = site.Config { base: "./" }
 
 view Page() {
   <Hatchings/>
+  <toasts.ToastList/>
   <tooltips.Tooltips/>
   if router.query("unit") is some(code) {
     <SheetScreen key={code} code={code}/>

@@ -6,6 +6,7 @@ import ./advice { Advice }
 import ./candidates { Candidates }
 import ./facets { Facets }
 import ./kit { Kit }
+import ./noted { NotedSoFar }
 
 pub view Register() {
   <main class="register">
@@ -24,6 +25,7 @@ pub view Register() {
       <Facets/>
       <div class="guide">
         <Advice/>
+        <NotedSoFar/>
         <Kit/>
       </div>
       <Candidates/>
