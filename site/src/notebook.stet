@@ -5,13 +5,17 @@ import ./district/catalog
 import ./rules/field_tests { Tool }
 import ./rules/narrowing
 import ./rules/notes { Choice, Notes }
+import ./rules/outcrop { invent }
 import ./rules/recheck
 
 live saved_notes = storage.slot("notes", Notes(), on.outside_change: start_over.stop())
 live saved_kit = storage.slot<List<Tool>>("kit", Tool.all)
+live saved_seed = storage.slot<u32?>("practice", none, on.outside_change: start_over.stop())
 
 pub live notes = @saved_notes.value
 pub live kit = @saved_kit.value
+pub live practice_seed = @saved_seed.value
+pub live practice = @practice_seed.map(seed => invent(catalog.units, seed))
 pub live candidates = narrowing.candidates(catalog.units, @notes)
 pub live rechecks = recheck.rechecks(catalog.units, @notes)
 
@@ -20,13 +24,19 @@ pub fn choose(choice: Choice) {
   @saved_notes.change(it => it = it.after(choice))
 }
 
-pub action start_over() {
+// Clears the notes, for the practice outcrop with that seed, or with none for an outcrop of her
+// own.
+pub action start_over(seed: u32?) {
   restart if running
 
-  cleared = copy @notes
+  (cleared, cleared_seed) = (copy @notes, @practice_seed)
   @saved_notes.set(Notes())
+  @saved_seed.set(seed)
   if cleared == Notes() { return }
-  if await toasts.show_with_button("Observations cleared", "Undo") { @saved_notes.set(cleared) }
+  if await toasts.show_with_button("Observations cleared", "Undo") {
+    @saved_notes.set(cleared)
+    @saved_seed.set(cleared_seed)
+  }
 }
 
 pub fn count_after(choice: Choice) -> Size { narrowing.count_after(catalog.units, @notes, choice) }

@@ -8,6 +8,7 @@ import ../rules/narrowing { candidates }
 import ../rules/next_test { best_test, missed_test, most_left }
 import ../rules/unit { Unit }
 import ./nothing_fits { NothingFits }
+import ./practice { Sighting }
 
 pub view Advice() {
   <section
@@ -64,6 +65,7 @@ view Suggestion(test: FieldTest) {
     }
   </p>
   <p class="muted">{field_tests.method(test)}</p>
+  if notebook.practice is some(outcrop) { <Sighting outcrop={outcrop} test={test}/> }
   <div class="outcomes" role="group" aria-label="Record what you find">
     for reading in test.readings() { <Outcome reading={reading}/> }
   </div>

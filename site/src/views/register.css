@@ -16,7 +16,7 @@
 
 h1 { font-size: clamp(1.6rem, 3vw, 2.2rem); line-height: 1.15; }
 
-.lede { max-width: 27rem; color: var(--muted-foreground); }
+.lede { margin-left: auto; max-width: 27rem; color: var(--muted-foreground); }
 
 .desk {
   display: grid;

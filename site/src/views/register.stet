@@ -7,6 +7,7 @@ import ./candidates { Candidates }
 import ./facets { Facets }
 import ./kit { Kit }
 import ./noted { NotedSoFar }
+import ./practice { Practice, visit_new_outcrop }
 
 pub view Register() {
   <main class="register">
@@ -19,8 +20,18 @@ pub view Register() {
       <p class="lede">
         "Which unit are you standing on? Note what you can see, and the register names the test that best splits what's left."
       </p>
+      <button on.click={visit_new_outcrop()}>
+        if notebook.practice is none {
+          "Try a practice outcrop"
+        } else {
+          "Another practice outcrop"
+        }
+      </button>
     </header>
     <CrossSection units={catalog.units} candidates={notebook.candidates}/>
+    if notebook.practice is some(outcrop) {
+      <Practice key={notebook.practice_seed} outcrop={outcrop}/>
+    }
     <div class="desk">
       <Facets/>
       <div class="guide">

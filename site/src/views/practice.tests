@@ -1,0 +1,62 @@
+import test_tabs { BrowserTab, css, open_tab, role }
+import ../steps { observe, pick, ticked }
+
+with test_tabs
+
+// This seed gives a coarse, thick-bedded graywacke that has weathered red.
+fn at_the_red_crag() -> BrowserTab {
+  tab = open_tab("/")
+  tab.store(:local, "practice", "7")
+  tab
+}
+
+test "an outcrop describes each test that she has the kit for, and the suggested one in place" {
+  tab = at_the_red_crag()
+  expect tab.is_visible("An old crag, stained and crusted by centuries of rain.")
+  expect tab.texts(css("#advice .sighting")) == ["A rough, square-cornered lump comes away."]
+  tab.click(role(:tab, "Magnetism"))
+  expect tab.texts(css("#practice .sighting")) == ["The thread leans a hair toward the chip."]
+  tab.click("Magnet")
+  expect tab.texts(css("#practice .sighting")) == ["You can't tell without a magnet."]
+}
+
+test "the answer says where her notes went wrong" {
+  tab = at_the_red_crag()
+  observe(tab, [:red, :medium])
+  tab.click("Show the answer")
+  expect tab.texts(css(".answer p")) == [
+    "It's the Brannock Graywacke. Your notes ruled it out.",
+    "Grain size: you noted “Medium”, but it was “Coarse”.",
+    "The surface was weathered, so its color couldn't be trusted.",
+  ]
+  pick(tab, "surface", "Weathered")
+  observe(tab, [:coarse])
+  expect tab.texts(css(".answer p"))
+    == ["It's the Brannock Graywacke. It's one of your 4 candidates."]
+  observe(tab, [:faint_pull])
+  expect tab.has_text(css(".answer"), "Your notes single it out.")
+  tab.click("Start over")
+  expect tab.has_text(css(".answer"), "Brannock Graywacke")
+  tab.click("Another practice outcrop")
+  expect tab.count(css(".answer")) == 0
+}
+
+test "practice that's begun by mistake is undone, and her own notes come back" {
+  tab = open_tab("/")
+  observe(tab, [:gray])
+  tab.click("Try a practice outcrop")
+  expect ticked(tab) == ["Fresh"] and tab.count(css("#practice")) == 1
+  tab.click("Undo")
+  expect ticked(tab) == ["Fresh", "Gray"] and tab.count(css("#practice")) == 0
+}
+
+test "practice outlasts a reload, until it's ended" {
+  tab = open_tab("/")
+  tab.click("Try a practice outcrop")
+  seen = tab.texts(css(".sighting"))
+  tab.reload()
+  expect seen.size == 2 and tab.texts(css(".sighting")) == seen
+  tab.click("End practice")
+  tab.reload()
+  expect tab.count(css(".sighting")) == 0
+}
