@@ -33,3 +33,8 @@ h1, h2, h3 { font-family: var(--font-heading); font-weight: 600; letter-spacing:
 }
 
 .ruled-heading h2 { font-size: 1.3rem; }
+
+@media (width < 48rem) {
+  :root { scroll-padding-block: 0.5rem 4rem; }
+  .toasts { --toasts-inset: auto 1rem 4rem auto; }
+}

@@ -1,4 +1,4 @@
-import test_tabs { css, open_tab }
+import test_tabs { css, open_tab, wait }
 import ./rules/field_tests { FieldTest, Reading }
 import ./steps { observe, pick, shown, ticked }
 
@@ -79,4 +79,25 @@ test "the section keeps just the candidates in color, each with its own hatching
   expect tab.count(css(".band.faded")) == 20
   observe(tab, [:crinoids])
   expect tab.attribute(css(".band:not(.faded) .outline"), "fill") == "url(#hatch-chert)"
+}
+
+test "the register and a sheet fit the window" {
+  tab = open_tab("/")
+  tab.resize(each(340, 800, 1130), 700)
+  tab.click("Try a practice outcrop")
+  expect not tab.overflows_horizontally(css("html"))
+  observe(tab, [:black, :pebbly, :graptolites, :powder_fizz, :soft])
+  expect not tab.overflows_horizontally(css("html"))
+  expect not tab.overflows_horizontally(css("#advice"))
+  tab.visit("/?unit=Db")
+  expect not tab.overflows_horizontally(css("html"))
+}
+
+test "on a phone, the bar has the tally and leads to the candidates" {
+  tab = open_tab("/")
+  tab.resize(390, 700)
+  observe(tab, [:gray])
+  tab.click(css(".jump-bar button", text: "18 of 24 units fit"))
+  wait(1s)
+  expect 0 <= tab.bounding_box(css("#candidates")).y < 100
 }

@@ -1,5 +1,6 @@
 .advice {
   display: grid;
+  grid-template-columns: minmax(0, 1fr);
   gap: 0.5rem;
   padding: 1rem 1.1rem 1.1rem;
   border: 1px solid var(--rule);

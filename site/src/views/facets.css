@@ -52,7 +52,7 @@ legend {
 .ignored .option:not(.untried):has(:checked) .name { text-decoration: line-through; }
 
 @container (width < 12.5rem) {
-  .option { flex-wrap: wrap; align-content: center; row-gap: 0; }
+  .option { flex-wrap: wrap; align-content: center; row-gap: 0; min-height: 2.25rem; }
   .name { flex: 1; }
   .hint { order: 1; width: 100%; padding-left: 1.45rem; }
 }

@@ -26,4 +26,34 @@ h1 { font-size: clamp(1.6rem, 3vw, 2.2rem); line-height: 1.15; }
   margin-top: 0.75rem;
 }
 
-.guide { position: sticky; top: 0; display: grid; gap: 1rem; padding-top: 0.6rem; }
+.guide { display: grid; grid-template-columns: minmax(0, 1fr); gap: 1rem; padding-top: 0.6rem; }
+.jump-bar { display: none; }
+
+@media (width >= 70rem) {
+  .guide, .desk :global(#candidates) { position: sticky; top: 0; }
+}
+
+@media (width < 75rem) {
+  .lede { order: 1; width: 100%; max-width: none; }
+}
+
+@media (48rem <= width < 70rem) {
+  .desk { grid-template: auto 1fr / repeat(2, minmax(0, 1fr)); }
+  .desk :global(#observations) { grid-row: span 2; }
+}
+
+@media (width < 48rem) {
+  .register { padding-bottom: 5rem; }
+  .desk { grid-template-columns: minmax(0, 1fr); }
+  .guide { order: -1; }
+
+  .jump-bar {
+    position: fixed;
+    inset: auto 0 0;
+    display: flex;
+    justify-content: space-around;
+    padding: 0.35rem 0;
+    border-top: 1px solid var(--foreground);
+    background: var(--card);
+  }
+}

@@ -2,6 +2,7 @@
 import ../district/catalog
 import ../drawing/cross_section { CrossSection }
 import ../notebook
+import ../wording
 import ./advice { Advice }
 import ./candidates { Candidates }
 import ./facets { Facets }
@@ -41,5 +42,19 @@ pub view Register() {
       </div>
       <Candidates/>
     </div>
+    <JumpBar/>
   </main>
+}
+
+// On a phone the three parts are stacked, so this keeps the tally in view and each part in reach.
+view JumpBar() {
+  <nav class="jump-bar" aria-label="Parts of the register">
+    <button class="ghost" on.click={Window.scroll_to("advice")}>
+      if notebook.candidates.is_empty() { <span class="danger">"Recheck"</span> } else { "Advice" }
+    </button>
+    <button class="ghost" on.click={Window.scroll_to("observations")}>"Observe"</button>
+    <button class="ghost" on.click={Window.scroll_to("candidates")}>
+      <strong>{wording.tally(notebook.candidates.size, catalog.units.size)}</strong>
+    </button>
+  </nav>
 }
