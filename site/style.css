@@ -7,6 +7,8 @@
   --font-heading: "Iowan Old Style", "Palatino Linotype", Palatino, Georgia, "Liberation Serif", serif;
   --paper: light-dark(#f6f2e9, #171613);
   --rule: light-dark(#d5cdbb, #3d3a33);
+  --secondary: light-dark(#e9e3d4, #33302a);
+  --accent: light-dark(#e0d9c7, #3b3831);
   --hatch-ink: #2b2823;
 }
 

@@ -6,6 +6,7 @@ text { font: 11px var(--font-sans); dominant-baseline: middle; fill: var(--muted
 .tick { text-anchor: end; }
 .contact-label { font-style: italic; }
 .name { font: 600 14.5px var(--font-heading); fill: var(--primary-text); }
+a { fill: var(--primary-text); }
 .subject a { text-decoration: none; pointer-events: none; }
 .subject .name { fill: var(--foreground); }
 

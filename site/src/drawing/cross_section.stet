@@ -17,17 +17,19 @@ pub view CrossSection(units: [Unit], candidates: [Unit]) {
         <g
           class="band"
           class.faded={not candidates.has(band.unit)}
-          data-tip={band.unit.name}
           on.click={router.push(links.sheet(band.unit))}
         >
           <g transform="rotate(45)"><Hatched unit={band.unit} outline={band.outline()}/></g>
-          <text x={band.crest.x} y={band.crest.y - 10}>{band.unit.code}</text>
+          <polygon points={band.target()} fill="transparent" data-tip={band.unit.name}/>
+          <text x={band.crest.x} y={band.crest.y - 10} data-tip={band.unit.name}>
+            {band.unit.code}
+          </text>
         </g>
       }
     </svg>
     <figcaption>
       <span>
-        "From the Hoarstones east to Saltcote, not to scale. Units fade as you rule them out."
+        "From the Hoarstones east to Saltcote, not to scale. Units are tinted by age, and fade as you rule them out."
       </span>
       <PeriodKey/>
     </figcaption>

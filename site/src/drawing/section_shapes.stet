@@ -60,6 +60,18 @@ pub fn Band.outline(self) -> Text {
   "{surface}L{@east.down_dip().leveled()}L{base.leveled()}z"
 }
 
+// The band and its label, roughly. This isn't turned, so a tooltip can sit snugly against it.
+pub fn Band.target(self) -> Text {
+  corners = [
+    @west,
+    Point { x: @crest.x, y: @crest.y - 40 },
+    @east,
+    @east.down_dip(),
+    @west.down_dip(),
+  ]
+  corners.map(corner => "{corner.x},{corner.y}").join(" ")
+}
+
 fn Point.down_dip(self) -> Point { Point { x: @x + height - @y, y: height } }
 
 fn Point.leveled(self) -> Text {

@@ -12,7 +12,7 @@ pub table Tool | label: Str    | phrase: Str {
 pub Tool is Json
 
 pub table FieldTest | label: Str   | tool: Tool? | prompt: Str {
-  color             | "Color"      | none        | "Note the color"
+  color             | "Color"      | none        | "Note the fresh color"
   grain             | "Grain size" | :lens       | "Gauge the grain size"
   bedding           | "Bedding"    | none        | "Measure the beds"
   fossils           | "Fossils"    | none        | "Search for fossils"

@@ -18,7 +18,7 @@
 
 .outcome {
   display: grid;
-  grid-template-columns: 8.2rem 1fr auto;
+  grid-template-columns: 9rem 1fr auto;
   align-items: center;
   gap: 0.4rem;
   min-height: 2.3rem;
@@ -29,5 +29,6 @@
 }
 
 .outcome:hover { border-color: var(--primary); background: var(--selected); }
+.result { display: flex; flex-wrap: wrap; align-items: center; gap: 0 0.4rem; line-height: 1.2; }
 .tiles { display: flex; flex-wrap: wrap; gap: 2px; --swatch-width: 21px; }
 .count { font-weight: 600; font-variant-numeric: tabular-nums; }

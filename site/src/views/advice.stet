@@ -7,6 +7,7 @@ import ../rules/field_tests { FieldTest, Reading }
 import ../rules/narrowing { candidates }
 import ../rules/next_test { best_test, missed_test, most_left }
 import ../rules/unit { Unit }
+import ./hint { Hint }
 import ./nothing_fits { NothingFits }
 import ./practice { Sighting }
 
@@ -75,7 +76,7 @@ view Outcome(reading: Reading) {
   live left = candidates(catalog.units, notebook.notes.after(:reading(reading)))
 
   <button class="plain outcome" on.click={notebook.choose(:reading(reading))}>
-    <span class="name">{reading.label}</span>
+    <span class="result"><span class="name">{reading.label}</span><Hint reading={reading}/></span>
     <span class="tiles">
       for unit in @left { <Swatch unit={unit}/> }
     </span>

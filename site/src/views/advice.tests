@@ -46,7 +46,7 @@ test "putting a tool away keeps what was observed with it" {
 test "color isn't suggested on a weathered surface" {
   tab = open_tab("/")
   observe(tab, [:soft, :crumbly])
-  expect heading(tab) == "Note the color"
+  expect heading(tab) == "Note the fresh color"
   pick(tab, "surface", "Weathered")
   expect heading(tab) == "Try a drop of acid"
 }

@@ -2,6 +2,6 @@
 .decisive { font-weight: 700; color: var(--primary-text); }
 .noted { display: block; font-size: 0.75rem; }
 
-.characters { --background: var(--card); }
+.characters :global(tr) { --row-background: var(--card); }
 .characters :global(:is(th, td)) { height: auto; min-width: 0; padding: 0.35rem 0.5rem; white-space: normal; }
 .characters :global(tr:has(.decisive)) { --row-background: var(--paper); }

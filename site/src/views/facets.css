@@ -37,8 +37,7 @@ legend {
 
 .option input { flex: none; margin: 0; }
 .option:hover { background: var(--accent); }
-.untried, .dead-end, .hint { color: var(--muted-foreground); }
-.hint { font-size: 0.7rem; white-space: nowrap; }
+.untried, .dead-end { color: var(--muted-foreground); }
 .count { margin-left: auto; font-variant-numeric: tabular-nums; font-weight: 600; }
 .untried .count, .dead-end .count { font-weight: 400; }
 

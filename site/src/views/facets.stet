@@ -2,10 +2,13 @@
 import ../notebook
 import ../rules/field_tests { FieldTest }
 import ../rules/notes { Choice, Surface }
+import ./hint { Hint }
 
 pub view Facets() {
   <section id="observations" aria-label="Observations">
-    <header class="ruled-heading"><h2>"What you observe"</h2></header>
+    <header class="ruled-heading">
+      <h2>"What you observe"</h2><small class="muted">"Units left by each choice"</small>
+    </header>
     <div class="facets">
       <fieldset id="facet-surface" class="surface">
         <legend>"Surface"</legend>
@@ -36,29 +39,25 @@ view Facet(test: FieldTest) {
     </legend>
     <Option group="facet-{test.name}" choice={:untried(test)} label="Not tried"/>
     for reading in test.readings() {
-      <Option
-        group="facet-{test.name}"
-        choice={:reading(reading)}
-        label={reading.label}
-        hint={reading.hint}
-      />
+      <Option group="facet-{test.name}" choice={:reading(reading)} label={reading.label}/>
     }
   </fieldset>
 }
 
 // A choice that leaves nothing can still be made, since it may be just what she saw.
-view Option(group: HtmlName, choice: Choice, label: Str, hint: Str = "") {
+view Option(group: HtmlName, choice: Choice, label: Str) {
   live count = notebook.count_after(choice)
 
   <label class="option" class.untried={choice is :untried(_)} class.dead-end={@count == 0}>
     <input
       type="radio"
+      aria-label="{label}, leaves {@count.with_noun("unit", "units")}"
       name={group}
       checked={notebook.notes.has_chosen(choice)}
       on.change={notebook.choose(choice)}
     />
     <span class="name">{label}</span>
-    if not hint.is_empty() { <span class="hint">{hint}</span> }
+    if choice is :reading(reading) { <Hint reading={reading} class="hint"/> }
     <span class="count">"{@count}"</span>
   </label>
 }

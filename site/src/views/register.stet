@@ -21,7 +21,7 @@ pub view Register() {
       <p class="lede">
         "Which unit are you standing on? Note what you can see, and the register names the test that best splits what's left."
       </p>
-      <button on.click={visit_new_outcrop()}>
+      <button class.primary={notebook.practice is none} on.click={visit_new_outcrop()}>
         if notebook.practice is none {
           "Try a practice outcrop"
         } else {
