@@ -7,8 +7,8 @@
   --font-heading: "Iowan Old Style", "Palatino Linotype", Palatino, Georgia, "Liberation Serif", serif;
   --paper: light-dark(#f6f2e9, #171613);
   --rule: light-dark(#d5cdbb, #3d3a33);
-  --secondary: light-dark(#e9e3d4, #33302a);
-  --accent: light-dark(#e0d9c7, #3b3831);
+  --secondary: light-dark(#eee8da, #33302a);
+  --accent: light-dark(#ece6d6, #3b3831);
   --hatch-ink: #2b2823;
 }
 
@@ -16,6 +16,8 @@ body { background: var(--paper); }
 
 h1, h2, h3, p { margin: 0; }
 h1, h2, h3 { font-family: var(--font-heading); font-weight: 600; letter-spacing: 0; }
+
+button.small { border: 1px solid var(--rule); }
 
 .eyebrow {
   font: 600 0.72rem/1.4 var(--font-sans);

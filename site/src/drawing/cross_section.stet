@@ -16,6 +16,7 @@ pub view CrossSection(units: [Unit], candidates: [Unit]) {
         // A click is a shortcut for the unit's link in the list, which the keyboard can reach.
         <g
           class="band"
+          role="presentation"
           class.faded={not candidates.has(band.unit)}
           on.click={router.push(links.sheet(band.unit))}
         >
