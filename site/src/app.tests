@@ -101,3 +101,17 @@ test "on a phone, the bar has the tally and leads to the candidates" {
   wait(1s)
   expect 0 <= tab.bounding_box(css("#candidates")).y < 100
 }
+
+test "what's ticked and what's shown agree even when nothing can be saved" {
+  tab = open_tab("/")
+  tab.set_storage_full(true)
+  observe(tab, [:pebbly, :hard])
+  expect ticked(tab) == ["Fresh", "Pebbly", "Scratches steel"]
+  expect shown(tab) == ["Cg", "Dc"]
+}
+
+test "random use never breaks the page" {
+  set_time_limit(120s)
+  tab = open_tab("/")
+  tab.run_random_steps(60)
+}
