@@ -14,6 +14,8 @@ pub fn is_decisive(test: FieldTest, a: Unit, b: Unit) -> Bool {
 }
 
 pub fn decisive_tests(a: Unit, b: Unit) -> List<FieldTest> {
+  claim every test in FieldTest.all { result.has(test) == is_decisive(test, a, b) }
+
   FieldTest.all.filter(test => is_decisive(test, a, b))
 }
 

@@ -20,6 +20,9 @@ pub fn rules_out(reading: Reading, unit: Unit, notes: Notes) -> Bool {
 // The observations that count against a unit.
 pub fn conflicts(unit: Unit, notes: Notes) -> List<Reading> {
   claim result.is_empty() == fits(unit, notes)
+  claim every reading: Reading {
+    result.has(reading) == (notes.readings.has(reading) and rules_out(reading, unit, notes))
+  }
 
   notes.readings.filter(reading => rules_out(reading, unit, notes))
 }

@@ -42,7 +42,12 @@ pub fn Notes.has_chosen(self, choice: Choice) -> Bool {
 
 // This never sees the catalog, so her observations stay put whether or not anything fits them.
 pub fn Notes.after(self, choice: Choice) -> Notes {
-  claim result.has_chosen(choice)
+  claim match choice {
+    :reading(reading) => result.readings.has(reading)
+    :untried(test) => every noted in result.readings { noted.test != test }
+    :surface(surface) => result.surface == surface
+  }
+
   claim every kept in @readings { result.readings.has(kept) or is_about(choice, kept.test) }
   claim every noted in result.readings { @readings.has(noted) or choice == :reading(noted) }
   claim result.surface == @surface or choice is :surface(_)
