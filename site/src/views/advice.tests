@@ -18,6 +18,8 @@ test "following the suggestions tells the gray, fine units apart" {
   tab.click(css(".outcome .name", text: "Brisk fizz"))
   expect heading(tab) == "Dovecote Limestone"
   expect ticked(tab) == ["Fresh", "Gray", "Very fine", "Brisk fizz", "Conchoidal"]
+  tab.click("Open its survey sheet")
+  expect tab.texts(css("h1")) == ["Dovecote Limestone"]
 }
 
 test "tests are skipped as the kit empties, and the kit outlasts a reload" {
@@ -31,6 +33,10 @@ test "tests are skipped as the kit empties, and the kit outlasts a reload" {
   observe(tab, [:medium_beds, :no_pull])
   tab.reload()
   expect heading(tab) == "Nothing you can try separates these 2"
+  expect tab.texts(css(".field-mark")) == [
+    "Dovecote Limestone: Clear specks of calcite, called bird's eyes, dot the rock.",
+    "Millbeck Cementstone: The tops of beds are crazed with mud cracks.",
+  ]
   expect tab.texts(css(".missed")) == ["With dilute acid, the acid test would do better."]
   tab.click("Dilute acid")
   expect heading(tab) == "Try a drop of acid" and tab.count(css(".missed")) == 0

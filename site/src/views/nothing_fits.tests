@@ -9,6 +9,7 @@ test "when nothing fits, the observations stay and the doubtful ones are flagged
   expect shown(tab).is_empty() and tab.is_visible("0 of 24 units fit")
   expect ticked(tab) == ["Fresh", "Gray", "Brisk fizz", "Scratches steel", "Conchoidal"]
   expect tab.texts(css(".recheck h3")) == ["Recheck acid", "Recheck hardness"]
+  expect tab.texts(css(".remark")) == ["recheck", "recheck"]
   expect tab.texts(css(".suspect input:checked + .name")) == ["Brisk fizz", "Scratches steel"]
   expect tab.texts(css(".recheck:last-child strong")) == ["Dovecote Limestone"]
   expect tab.texts(css(".recheck:last-child small")) == ["Hardness on record: only steel marks it"]

@@ -26,7 +26,10 @@ test "the column is drawn from the unit's rock, grain, contacts and depth" {
   expect tab.attribute(css(".below .outline"), "fill") == "url(#hatch-coal)"
   expect tab.attribute(css(".subject .top.gradational"), "d") == "M108 120h120"
   expect tab.attribute(css(".below .base.sharp"), "d") == "M108 410h60"
-  expect tab.count(css(".subject .base.unconformity")) == 1
+  expect tab.attribute(css(".subject .base.unconformity"), "d")
+    == "M108 300" + "q3.75 -6 7.5 0t7.5 0".repeat(8)
+  expect tab.attribute(css(".subject g > path:first-child"), "fill") == "#edb79c"
+  expect tab.attribute(css(".below g > path:first-child"), "fill") == "#a9c9d8"
 
   // It lies from 205 m to 230 m down, in a column of 1,849 m that's drawn from 10 to 410.
   expect tab.attribute(css(".enlargement"), "d") == "M72 54.3L108 120V300L72 59.8z"
