@@ -8,7 +8,6 @@
   --paper: light-dark(#f6f2e9, #171613);
   --rule: light-dark(#d5cdbb, #3d3a33);
   --secondary: light-dark(#eee8da, #33302a);
-  --accent: light-dark(#ece6d6, #3b3831);
   --hatch-ink: #2b2823;
 }
 

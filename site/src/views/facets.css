@@ -36,7 +36,7 @@ legend {
 }
 
 .option input { flex: none; margin: 0; }
-.option:hover { background: var(--accent); }
+.option:hover { background: var(--secondary); }
 .untried, .dead-end { color: var(--muted-foreground); }
 .count { margin-left: auto; font-variant-numeric: tabular-nums; font-weight: 600; }
 .untried .count, .dead-end .count { font-weight: 400; }
