@@ -44,6 +44,7 @@ These are proved for any catalog and any observations, about the functions in si
 These are only tested:
 
 - All that the page draws, including that the printed counts match the rows shown.
+- Looking up a unit's record for a test, which the claims share with the code.
 - Grouping the nearest units into the observations to recheck, and the counts on those buttons.
 - How ties are broken, and the hint that a missing tool would have done better.
 - That the catalog is well formed, that a test other than color parts any two of its units, and that
