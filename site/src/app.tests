@@ -54,6 +54,18 @@ test "a unit that's ruled out says what's on record against it" {
     == ["Color on record: red or green", "Hardness on record: fingernail marks it"]
 }
 
+test "a weathered color isn't given as a reason, and a unit that it spares isn't listed" {
+  tab = open_tab("/")
+  observe(tab, [:black, :very_fine, :hard])
+  tab.click("22 ruled out, and why")
+  reasons = css(".ruled-out:first-child small")
+  expect tab.texts(reasons)
+    == ["Color on record: red or green", "Hardness on record: fingernail marks it"]
+  pick(tab, "surface", "Weathered")
+  expect tab.texts(reasons) == ["Hardness on record: fingernail marks it"]
+  expect tab.is_visible("20 ruled out, and why") and tab.count(css(".ruled-out")) == 20
+}
+
 test "observations outlast a reload, and two tabs add to the same ones" {
   (first, second) = (open_tab("/"), open_tab("/"))
   observe(first, [:gray])

@@ -57,6 +57,20 @@ test "color isn't suggested on a weathered surface" {
   expect heading(tab) == "Try a drop of acid"
 }
 
+// The Quernby Grit is never red, so it's counted only while the surface is weathered.
+test "the suggested test's counts and its promise ignore a weathered color" {
+  tab = open_tab("/")
+  observe(tab, [:red, :pebbly])
+  expect heading(tab) == "Try a drop of acid"
+  expect tab.texts(css(".outcome .count")) == ["1", "0", "1", "1"]
+  expect tab.is_visible("Whatever you find, at most 1 of the 2 will remain.")
+  pick(tab, "surface", "Weathered")
+  expect tab.texts(css(".outcome .count")) == ["2", "0", "1", "1"]
+  expect tab.is_visible("Whatever you find, at most 2 of the 3 will remain.")
+  tab.click(css(".outcome .name", text: "No fizz"))
+  expect shown(tab) == ["Cg", "Dc"]
+}
+
 test "a double click on a result records just that result" {
   tab = open_tab("/")
   observe(tab, [:gray, :very_fine])

@@ -1,5 +1,5 @@
-import test_tabs { css, open_tab }
-import ../steps { observe, shown }
+import test_tabs { BrowserTab, css, open_tab }
+import ../steps { observe, pick, shown }
 
 with test_tabs
 
@@ -17,6 +17,24 @@ test "a candidate opens as a sheet, whose neighbors open too, and the notes are 
   expect tab.is_visible("Ruled out by acid")
   tab.click("Back to the register")
   expect shown(tab) == ["Cm"]
+}
+
+fn verdict_on(tab: BrowserTab, code: Str) -> Text {
+  tab.visit("/?unit={code}")
+  tab.texts(css("dl > :last-child dd")).join("")
+}
+
+test "the verdict names each test that counts against the unit, but not a weathered color" {
+  tab = open_tab("/")
+  expect verdict_on(tab, "Cg") == "Nothing observed yet"
+  tab.visit("/")
+  observe(tab, [:red, :pebbly])
+  expect verdict_on(tab, "Cg") == "Ruled out by color"
+  expect verdict_on(tab, "Cd") == "Ruled out by color and grain size"
+  tab.visit("/")
+  pick(tab, "surface", "Weathered")
+  expect verdict_on(tab, "Cg") == "Fits your observations"
+  expect verdict_on(tab, "Cd") == "Ruled out by grain size"
 }
 
 test "the column is drawn from the unit's rock, grain, contacts and depth" {
