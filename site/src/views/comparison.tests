@@ -20,6 +20,16 @@ test "a sheet says how to tell the unit from its lookalike, and where that lies"
   expect tab.has_text(css(".whereabouts"), "The Lantern Shale lies 868 m above")
 }
 
+test "a sheet gives every decisive test, when there are several" {
+  tab = open_tab("/?unit=Cc")
+  expect tab.texts(css(".lookalike a")) == ["Pencil Gill Shale"]
+  expect tab.texts(css(".tell")) == [
+    "Search for fossils. This unit: plants. The lookalike: graptolites.",
+    "Break off a piece. This unit: blocky or conchoidal. The lookalike: platy.",
+  ]
+  expect tab.texts(css(".decisive")) == ["Plants", "Graptolites", "Blocky or conchoidal", "Platy"]
+}
+
 test "the table has each record, with her own observations beside them" {
   tab = open_tab("/")
   observe(tab, [:buff, :brisk_fizz, :hard])

@@ -25,10 +25,15 @@ test "a doubtful color can be put down to weathering, and stays noted" {
   expect ticked(tab) == ["Weathered", "Red", "Graptolites"]
 }
 
-test "two mistakes are withdrawn together" {
+test "two mistakes are flagged, explained and withdrawn together" {
   tab = open_tab("/")
   observe(tab, [:black, :pebbly, :laminated, :graptolites, :brisk_fizz, :soft])
   expect tab.texts(css(".recheck h3")) == ["Recheck grain size and acid"]
+  expect tab.texts(css(".suspect input:checked + .name")) == ["Pebbly", "Brisk fizz"]
+  expect tab.texts(css(".remark")) == ["recheck", "recheck"]
+  expect tab.texts(css(".recheck small"))
+    == ["Grain size on record: very fine", "Acid on record: no fizz"]
   tab.click("Withdraw “Pebbly” and “Brisk fizz” (1)")
   expect shown(tab) == ["Sp"]
+  expect ticked(tab) == ["Fresh", "Black", "Laminated", "Graptolites", "Fingernail marks it"]
 }
