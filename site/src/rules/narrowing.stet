@@ -38,6 +38,11 @@ pub fn candidates(units: [Unit], notes: Notes) -> List<Unit> {
 
   claim every unit in result { units.has(unit) }
 
+  // They keep the order of the column, and none is listed twice, which would swell every count.
+  claim result
+    == units.filter(unit => notes.readings.all(reading => not rules_out(reading, unit, notes)))
+  claim if units.all_distinct(unit => unit.code) { result.all_distinct(unit => unit.code) }
+
   units.filter(unit => fits(unit, notes))
 }
 
