@@ -2,7 +2,7 @@
 import storage
 import widgets/toasts
 import ./district/catalog
-import ./rules/field_tests { Tool }
+import ./rules/field_tests { Reading, Tool }
 import ./rules/narrowing
 import ./rules/notes { Choice, Notes }
 import ./rules/outcrop { invent }
@@ -22,6 +22,11 @@ pub live rechecks = recheck.rechecks(catalog.units, @notes)
 pub fn choose(choice: Choice) {
   start_over.stop()  // Its Undo would now erase this choice.
   @saved_notes.change(it => it = it.after(choice))
+}
+
+pub fn withdraw(readings: [Reading]) {
+  start_over.stop()
+  @saved_notes.change(it => it = it.without(readings))
 }
 
 // Clears the notes, for the practice outcrop with that seed, or with none for an outcrop of her

@@ -35,5 +35,6 @@ test "there's advice just when nothing fits, and following it shows the units pr
   for recheck in rechecks(units, notes) {
     rest = noting(notes.readings.filter(reading => not recheck.readings.has(reading)))
     expect candidates(units, rest) == recheck.units
+    expect notes.without(recheck.readings) == rest
   }
 }

@@ -1,7 +1,7 @@
 // The advice when no unit fits: which observations to look at again.
 import ../drawing/hatching { Swatch }
 import ../notebook
-import ../rules/field_tests { Reading, method }
+import ../rules/field_tests { method }
 import ../rules/recheck { Recheck }
 import ../wording
 
@@ -34,7 +34,7 @@ view Suspect(recheck: Recheck) {
       }
     </ul>
     <div class="row">
-      <button class="small" on.click={withdraw(recheck.readings)}>
+      <button class="small" on.click={notebook.withdraw(recheck.readings)}>
         "Withdraw {@noted} ({recheck.units.size})"
       </button>
       if recheck.readings is [only] and only.test == :color {
@@ -44,8 +44,4 @@ view Suspect(recheck: Recheck) {
       }
     </div>
   </div>
-}
-
-fn withdraw(readings: [Reading]) {
-  for reading in readings { notebook.choose(:untried(reading.test)) }
 }

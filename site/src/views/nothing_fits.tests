@@ -1,5 +1,5 @@
 import test_tabs { css, open_tab }
-import ../steps { observe, shown, ticked }
+import ../steps { observe, pick, shown, ticked }
 
 with test_tabs
 
@@ -36,4 +36,14 @@ test "two mistakes are flagged, explained and withdrawn together" {
   tab.click("Withdraw “Pebbly” and “Brisk fizz” (1)")
   expect shown(tab) == ["Sp"]
   expect ticked(tab) == ["Fresh", "Black", "Laminated", "Graptolites", "Fingernail marks it"]
+}
+
+test "a weathered color isn't blamed, and withdrawing leaves the surface weathered" {
+  tab = open_tab("/")
+  observe(tab, [:buff, :conchoidal, :brisk_fizz, :hard])
+  pick(tab, "surface", "Weathered")
+  expect tab.texts(css(".recheck h3")) == ["Recheck acid", "Recheck hardness"]
+  tab.click("Withdraw “Brisk fizz” (4)")
+  expect shown(tab) == ["Ct", "Or", "Ot", "Oq"]  // None of these is ever buff.
+  expect ticked(tab) == ["Weathered", "Buff", "Scratches steel", "Conchoidal"]
 }
