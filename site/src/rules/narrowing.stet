@@ -24,6 +24,9 @@ pub fn conflicts(unit: Unit, notes: Notes) -> List<Reading> {
     result.has(reading) == (notes.readings.has(reading) and rules_out(reading, unit, notes))
   }
 
+  // Each is there once, since their number is how near the unit comes to fitting.
+  claim result.all_distinct(reading => reading.test)
+
   notes.readings.filter(reading => rules_out(reading, unit, notes))
 }
 

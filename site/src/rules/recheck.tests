@@ -27,6 +27,8 @@ test "two readings are named together when neither alone is to blame" {
   expect advice(notes.after(:surface(:weathered))) == [([:weak_fizz], ["sand"])]
 }
 
+test "an empty catalog gives nothing to recheck" { expect rechecks([], noting([:gray])).is_empty() }
+
 test "there's advice just when nothing fits, and following it shows the units promised" (
   readings: List<Reading>,
 ) {
