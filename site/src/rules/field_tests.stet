@@ -75,6 +75,7 @@ pub table Reading | test: FieldTest | label: Str            | hint: Str {
 
 pub fn FieldTest.readings(self) -> List<Reading> {
   claim every reading: Reading { result.has(reading) == (reading.test == self) }
+  claim every i in 1..result.size { Int(result[i - 1]) < Int(result[i]) }
 
   Reading.all.filter(reading => reading.test == self)
 }

@@ -15,6 +15,7 @@ pub fn is_decisive(test: FieldTest, a: Unit, b: Unit) -> Bool {
 
 pub fn decisive_tests(a: Unit, b: Unit) -> List<FieldTest> {
   claim every test in FieldTest.all { result.has(test) == is_decisive(test, a, b) }
+  claim result.all_distinct(test => test)  // Their number is what picks the lookalike.
 
   FieldTest.all.filter(test => is_decisive(test, a, b))
 }

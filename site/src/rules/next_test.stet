@@ -1,6 +1,6 @@
 // Which test to make next.
 import ./field_tests { FieldTest, Reading, Tool }
-import ./narrowing { count_after, fits }
+import ./narrowing { candidates, count_after, fits }
 import ./notes { Notes }
 import ./unit { Unit }
 
@@ -18,6 +18,10 @@ fn counts(units: [Unit], notes: Notes, test: FieldTest) -> List<Int> {
 
 // Whether some result of the test would rule out one candidate and keep another.
 pub fn can_split(units: [Unit], notes: Notes, test: FieldTest) -> Bool {
+  claim result == (any reading in test.readings() {
+    0 < candidates(units, notes.after(:reading(reading))).size < candidates(units, notes).size
+  })
+
   remaining = units.count(unit => fits(unit, notes))
   test.readings().any(reading => 0 < count_after(units, notes, :reading(reading)) < remaining)
 }

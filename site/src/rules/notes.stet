@@ -22,6 +22,10 @@ pub Notes is Json
 pub fn Notes.new() -> Notes { Notes { readings: [], surface: :fresh } }
 
 pub fn Notes.reading_for(self, test: FieldTest) -> Reading? {
+  claim every reading: Reading {
+    (result == reading) == (reading.test == test and @readings.has(reading))
+  }
+
   @readings.first_where(reading => reading.test == test)
 }
 

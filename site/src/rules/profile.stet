@@ -61,6 +61,10 @@ pub data Profile {
 }
 
 pub fn Profile.record(self, test: FieldTest) -> read Record {
+  // The other claims all look records up here. The fields are in the order of the tests.
+  claim result
+    == [@color, @grain, @bedding, @fossils, @acid, @hardness, @fracture, @magnetism][Int(test)]
+
   match test {
     :color => @color
     :grain => @grain
