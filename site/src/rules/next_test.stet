@@ -61,7 +61,23 @@ fn is_worth_making(units: [Unit], notes: Notes, kit: [Tool], test: FieldTest) ->
 
 // A test that she lacks the kit for, if it would surely do better than any that she can make.
 pub fn missed_test(units: [Unit], notes: Notes, kit: [Tool]) -> FieldTest? {
+  claim if result is some(missed) { beats_her_kit(units, notes, kit, missed) }
+  claim if result is none {
+    every test: FieldTest { not beats_her_kit(units, notes, kit, test) }
+  }
+
+  // She's never told that she needs a tool that she has with her.
+  claim if result is some(missed) { missed.tool is some(tool) and not kit.has(tool) }
+
   ideal = try best_test(units, notes, Tool.all)
   possible = best_test(units, notes, kit) else return ideal
   if most_left(units, notes, ideal) < most_left(units, notes, possible) { ideal } else { none }
+}
+
+spec fn beats_her_kit(units: [Unit], notes: Notes, kit: [Tool], test: FieldTest) -> Bool {
+  is_worth_making(units, notes, Tool.all, test) and every other: FieldTest {
+    if is_worth_making(units, notes, kit, other) {
+      most_left(units, notes, test) < most_left(units, notes, other)
+    }
+  }
 }
