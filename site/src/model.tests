@@ -1,0 +1,90 @@
+// A slow, plain version of the rules, from SPEC.md and README.md. It shares only the catalog and
+// the tables with the page, so keep it apart from the code in rules/.
+import ./district/catalog
+import ./rules/field_tests { FieldTest, Reading, Tool }
+import ./rules/notes { Surface }
+import ./rules/profile { Record }
+import ./rules/unit { Unit }
+
+pub data Model { readings: List<Reading> = [], surface: Surface = :fresh }
+
+pub fn record_of(unit: Unit, test: FieldTest) -> Record {
+  match test {
+    :color => unit.profile.color
+    :grain => unit.profile.grain
+    :bedding => unit.profile.bedding
+    :fossils => unit.profile.fossils
+    :acid => unit.profile.acid
+    :hardness => unit.profile.hardness
+    :fracture => unit.profile.fracture
+    :magnetism => unit.profile.magnetism
+  }
+}
+
+pub fn results_of(test: FieldTest) -> List<Reading> {
+  Reading.all.filter(reading => reading.test == test)
+}
+
+pub fn can_give(unit: Unit, reading: Reading) -> Bool {
+  match record_of(unit, reading.test) {
+    :unrecorded => true
+    :always(only) => only == reading
+    :between(low, high) => Reading.all[Int(low)..Int(high) + 1].has(reading)
+    :one_of(listed) => listed.has(reading)
+  }
+}
+
+pub fn Model.forgetting(self, tests: [FieldTest]) -> Model {
+  Model { ..self, readings: @readings.filter(reading => not tests.has(reading.test)) }
+}
+
+pub fn Model.noting(self, reading: Reading) -> Model {
+  if @readings.has(reading) { return self }
+  Model { ..self, readings: @forgetting([reading.test]).readings + [reading] }
+}
+
+// The tests whose readings count against a unit.
+pub fn Model.against(self, unit: Unit) -> List<FieldTest> {
+  believed = if @surface == :weathered { @forgetting([:color]).readings } else { @readings }
+  believed.filter(reading => not can_give(unit, reading)).map(reading => reading.test)
+}
+
+pub fn Model.left(self) -> List<Unit> { catalog.units.filter(unit => @against(unit).is_empty()) }
+
+pub fn Model.counts(self, test: FieldTest) -> List<Int> {
+  results_of(test).map(reading => @noting(reading).left().size)
+}
+
+pub fn Model.worst(self, test: FieldTest) -> Int { @counts(test).max() else panic("no results") }
+
+fn Model.average(self, test: FieldTest) -> F64 {
+  counts = @counts(test)
+  F64(counts.sum(count => count * count)) / F64(counts.sum())
+}
+
+pub fn Model.suggestion(self, kit: [Tool]) -> FieldTest? {
+  remaining = @left().size
+  var best: FieldTest? = none
+  for test in FieldTest.all {
+    if @readings.any(reading => reading.test == test) { continue }
+    if test.tool is some(tool) and not kit.has(tool) { continue }
+    if not @counts(test).any(count => 0 < count < remaining) { continue }
+    if best is some(rival) {
+      if @worst(rival) < @worst(test) { continue }
+      if @worst(rival) == @worst(test) and @average(rival) <= @average(test) { continue }
+    }
+
+    best = test
+  }
+
+  best
+}
+
+// The smallest sets of tests that would let a unit fit, found by forgetting every set in turn.
+pub fn Model.doubts(self) -> List<List<FieldTest>> {
+  if not @left().is_empty() { return [] }
+  var sets: List<List<FieldTest>> = [[]]
+  for reading in @readings { sets += sets.map(set => set + [reading.test]) }
+  enough = sets.filter(set => not @forgetting(set).left().is_empty())
+  enough.filter(set => enough.all(other => set.size <= other.size))
+}
