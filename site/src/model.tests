@@ -88,3 +88,18 @@ pub fn Model.doubts(self) -> List<List<FieldTest>> {
   enough = sets.filter(set => not @forgetting(set).left().is_empty())
   enough.filter(set => enough.all(other => set.size <= other.size))
 }
+
+pub fn tests_that_part(a: Unit, b: Unit) -> List<FieldTest> {
+  shared = Reading.all.filter(reading => can_give(a, reading) and can_give(b, reading))
+  FieldTest.all.filter(test => shared.all(reading => reading.test != test))
+}
+
+pub fn lookalike_of(unit: Unit) -> Unit {
+  ranked = catalog.units.filter(other => other != unit).sorted_by(other => {
+    parting = tests_that_part(unit, other)
+    alike = Reading.all.count(reading => can_give(unit, reading) == can_give(other, reading))
+    (parting.size, parting.has(:color) or parting.has(:grain), -alike)
+  })
+
+  ranked[0]
+}

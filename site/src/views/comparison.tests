@@ -1,4 +1,5 @@
 import test_tabs { css, open_tab }
+import ../model { lookalike_of, record_of, tests_that_part }
 import ../steps { observe, pick }
 
 with test_tabs
@@ -49,12 +50,21 @@ test "the table has each record, with her own observations beside them" {
     == ["You noted: buff, weathered", "You noted: brisk fizz", "But you noted: scratches steel"]
 }
 
-test "every unit's sheet has a column, and a test that parts it from its lookalike" {
+test "every sheet has a column, both neighbors, and each test that parts it from its lookalike" {
   set_time_limit(120s)
   tab = open_tab("/")
-  for unit in catalog.units {
+  names = catalog.units.map(unit => unit.name)
+  for i, unit in catalog.units {
     tab.visit("/?unit={unit.code}")
     expect tab.attribute(css(".subject .outline"), "fill") == "url(#hatch-{unit.rock.name})"
     expect tab.count(css(".tell")) > 0
+    expect tab.texts(css(".above .name")) == names[max(i - 1, 0)..i]
+    expect tab.texts(css(".below .name")) == names[i + 1..min(i + 2, names.size)]
+    other = lookalike_of(unit)
+    parting = tests_that_part(unit, other)
+    expect tab.texts(css(".lookalike a")) == [other.name]
+    expect tab.texts(css(".tell strong")) == parting.map(test => "{test.prompt}.")
+    expect tab.texts(css(".own.decisive")) == parting.map(test => record_of(unit, test).text())
+    expect tab.texts(css(".other")) == FieldTest.all.map(test => record_of(other, test).text())
   }
 }
