@@ -11,6 +11,12 @@ const stains: List<Reading> = [:white, :green, :buff, :red]
 // A seed always gives the same outcrop, so it's all that has to be saved.
 pub fn invent(units: [Unit], seed: u32) -> Outcrop {
   require not units.is_empty()
+  claim units.has(result.unit)
+
+  // Practice is fair: only a stain can differ from what's on record for the unit.
+  claim every reading in result.readings {
+    result.unit.profile.allows(reading) or (reading.test == :color and result.surface == :weathered)
+  }
 
   var dice = random.new(seed)
   unit = units[dice.below(units.size)]
