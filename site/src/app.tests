@@ -21,6 +21,14 @@ test "a unit with no record is kept, and says so" {
   expect tab.texts(css(".caveat")) == ["Kept: no record for acid"]
 }
 
+test "a unit that's kept by two gaps in its record names both" {
+  tab = open_tab("/")
+  observe(tab, [:graptolites, :strong_pull])
+  expect shown(tab) == ["Oq"]
+  expect tab.texts(css(".caveat"))
+    == ["Kept: no record for fossils", "Kept: no record for magnetism"]
+}
+
 test "a weathered surface stops color from ruling anything out" {
   tab = open_tab("/")
   observe(tab, [:red, :very_fine])
@@ -44,6 +52,13 @@ test "the count beside every choice is the number of rows that choosing it shows
       expect "{shown(tab).size}" == promised
     }
   }
+}
+
+test "a screen reader is given each choice's own count" {
+  tab = open_tab("/")
+  tab.click("Pebbly, leaves 3 units")
+  tab.click("Crumbly, leaves 1 unit")
+  expect shown(tab) == ["Dc"]
 }
 
 test "a unit that's ruled out says what's on record against it" {

@@ -11,6 +11,14 @@ test "each observation is listed, and can be withdrawn alone" {
   expect ticked(tab) == ["Fresh", "Red"]
 }
 
+test "only a weathered color is marked as ignored" {
+  tab = open_tab("/")
+  observe(tab, [:hard, :red])
+  expect tab.count(css(".note.ignored")) == 0
+  pick(tab, "surface", "Weathered")
+  expect tab.texts(css(".note.ignored")) == ["Color: red"]
+}
+
 test "starting over clears the notes but not the kit, and can be undone" {
   tab = open_tab("/")
   observe(tab, [:gray, :hard])
@@ -32,4 +40,13 @@ test "Undo goes away once it would erase a new observation, from this tab or ano
   tab.click("Start over")
   observe(other, [:green])
   expect not tab.is_visible("Undo") and ticked(tab) == ["Fresh", "Green"]
+}
+
+test "Undo goes away once it would end another tab's practice" {
+  (tab, other) = (open_tab("/"), open_tab("/"))
+  observe(tab, [:gray])
+  tab.click("Start over")
+  expect tab.is_visible("Undo")
+  other.click("Try a practice outcrop")
+  expect not tab.is_visible("Undo") and tab.count(css("#practice")) == 1
 }

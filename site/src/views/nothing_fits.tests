@@ -11,6 +11,9 @@ test "when nothing fits, the observations stay and the doubtful ones are flagged
   expect tab.texts(css(".recheck h3")) == ["Recheck acid", "Recheck hardness"]
   expect tab.texts(css(".remark")) == ["recheck", "recheck"]
   expect tab.texts(css(".suspect input:checked + .name")) == ["Brisk fizz", "Scratches steel"]
+  expect tab.texts(css(".recheck .muted")) == [method(:acid), method(:hardness)]
+  expect tab.texts(css(".recheck:not(:last-child) strong"))
+    == ["Tindle Chert", "Stark Pike Rhyolite", "Whetstone Tuff", "Hoarstone Quartzite"]
   expect tab.texts(css(".recheck:last-child strong")) == ["Dovecote Limestone"]
   expect tab.texts(css(".recheck:last-child small")) == ["Hardness on record: only steel marks it"]
   tab.click("Withdraw “Brisk fizz” (4)")

@@ -41,6 +41,16 @@ test "the answer says where her notes went wrong" {
   expect tab.count(css(".answer")) == 0
 }
 
+test "the answer names every misreading" {
+  tab = at_the_red_crag()
+  observe(tab, [:medium, :blocky, :no_pull])
+  tab.click("Show the answer")
+  expect tab.texts(css(".answer p"))[1..3] == [
+    "Grain size: you noted “Medium”, but it was “Coarse”.",
+    "Magnetism: you noted “No pull”, but it was “Faint pull”.",
+  ]
+}
+
 test "practice that's begun by mistake is undone, and her own notes come back" {
   tab = open_tab("/")
   observe(tab, [:gray])
