@@ -88,3 +88,12 @@ pub fn FieldTest.is_possible_with(self, kit: [Tool]) -> Bool {
 expect FieldTest.hardness.readings() == [:soft, :firm, :hard]
 expect FieldTest.all.filter(test => test.is_possible_with([])) == [:color, :bedding, :fossils]
 expect FieldTest.acid.is_possible_with([:acid]) and not FieldTest.acid.is_possible_with([:lens])
+
+test "each tool opens its own test" {
+  opened = Tool.all.map(
+    tool => FieldTest.all.filter(
+      test => test.is_possible_with([tool]) and not test.is_possible_with([])
+    )
+  )
+  expect opened == [[:grain], [:acid], [:hardness], [:fracture], [:magnetism]]
+}
