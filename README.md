@@ -27,28 +27,43 @@ These are proved for any catalog and any observations, about the functions in si
 
 - **What's ruled out.** A unit is a candidate exactly when no observation disagrees with its record. A
   test with no record never eliminates it, a variable unit matches every value in its range, and color
-  eliminates nothing on a weathered surface.
+  eliminates nothing on a weathered surface. Each candidate is listed once, in the order of the column.
 - **The true unit isn't lost.** A candidate stays one after any reading that it can give, after a
   reading is withdrawn, and after the surface is marked as weathered.
 - **Counts.** The count for each choice in the facets is the number of candidates that choosing it gives.
 - **Observations stay put.** A choice changes its own test's reading, or the surface, and nothing else,
-  whether or not anything fits. No test has two readings.
+  whether or not anything fits. Withdrawing readings removes just those. No test has two readings.
 - **The next test** is untried, is possible with your kit, isn't a weathered color, and has a result that
   would keep some candidates but not all. No other such test leaves fewer at worst. One is suggested
   whenever there is one, and no result leaves more than its "at most".
-- **When nothing fits,** and only then, some nearest units are found, and no unit disagrees with fewer
-  observations than they do.
+- **A missing tool** is mentioned exactly when its test would leave fewer at worst than any that you could
+  be advised to make. It's never a tool that you have.
+- **When nothing fits,** and only then, there are observations to recheck, unless the catalog is empty.
+  Each set of them is exactly what rules out the units listed under it, and no unit is ruled out by
+  fewer. Every unit that comes as near is listed, no set is repeated, and those with more units come first.
+- **A Withdraw button's count** is never 0, and withdrawing its readings leaves exactly its units.
 - **A lookalike** is another unit, and no unit has fewer decisive tests against the first. A test is
   decisive exactly when no result fits both.
+- **A practice outcrop** is of a unit in the catalog, and gives only readings that its record allows,
+  apart from a weathered color.
+
+Where the proofs stop:
+
+- No claim covers notebook.stet or the views, which hand the rules your notes and print their answers.
+- The catalog and the tables of tests are taken as written: what's on record, that no unit is entered
+  twice, the order of each scale, and which tool a test takes.
+- A claim is about a call that returns. That nothing panics is only tested.
+- Saved notes come from outside, so they're checked as they're read, and set aside if a test has two readings.
 
 These are only tested:
 
-- All that the page draws, including that the printed counts match the rows shown.
-- Looking up a unit's record for a test, which the claims share with the code.
-- Grouping the nearest units into the observations to recheck, and the counts on those buttons.
-- How ties are broken, and the hint that a missing tool would have done better.
+- All that the page draws. The register's rows, counts, reasons, suggestion and rechecks are compared with
+  a plain model, site/src/model.tests, for generated observations, surfaces and kits. So are every sheet's
+  lookalike and decisive tests. The rest, such as a sheet's verdict on your outcrop, has worked examples.
+- That pressing a choice or a Withdraw button shows as many rows as it said.
+- How ties are broken between tests, and between lookalikes.
 - That the catalog is well formed, that a test other than color parts any two of its units, and that
-  following the advice with a full kit singles out the unit of a practice outcrop.
+  with a full kit every path through the advice ends at one unit, if each result fits some candidate.
 - Saving, Undo, two tabs at once, and fitting a narrow window.
 
 The printed sheet has no test, and the page has been tried only in Chromium.
@@ -64,8 +79,8 @@ The printed sheet has no test, and the page has been tried only in Chromium.
 
 ## The code
 
-In site/src, rules/ has the plain functions and their claims, district/ has the catalog, notebook.stet
-has the state, and views/ and drawing/ have what's shown.
+In site/src, rules/ has the plain functions and their claims, with lemmas in rules/proofs/. district/ has
+the catalog, notebook.stet has the state, and views/ and drawing/ have what's shown.
 
 It uses Stet's look, icons, data table, tabs, toasts and tooltips. It leaves out the dialog, since a
 sheet is a page of its own to link to and print; zoomable and panes, since the drawings and columns fit
