@@ -36,8 +36,8 @@ These are proved for any catalog and any observations, about the functions in si
 - **The next test** is untried, is possible with your kit, isn't a weathered color, and has a result that
   would keep some candidates but not all. No other such test leaves fewer at worst. One is suggested
   whenever there is one, and no result leaves more than its "at most".
-- **A missing tool** is mentioned exactly when its test would leave fewer at worst than any that you could
-  be advised to make. It's never a tool that you have.
+- **A missing tool** is mentioned only if its test would leave fewer at worst than any that you could be
+  advised to make, and one is whenever there's such a test. It's never a tool that you have.
 - **When nothing fits,** and only then, there are observations to recheck, unless the catalog is empty.
   Each set of them is exactly what rules out the units listed under it, and no unit is ruled out by
   fewer. Every unit that comes as near is listed, no set is repeated, and those with more units come first.
