@@ -70,3 +70,14 @@ test "practice outlasts a reload, until it's ended" {
   tab.reload()
   expect tab.count(css(".sighting")) == 0
 }
+
+test "a double click on Another practice outcrop can still be undone" {
+  tab = at_the_red_crag()
+  observe(tab, [:coarse, :blocky])
+  tab.double_click("Another practice outcrop")
+  expect tab.is_visible("Undo")
+  tab.click("Undo")
+  expect ticked(tab) == ["Fresh", "Coarse", "Blocky"]
+  tab.click("Show the answer")
+  expect tab.texts(css(".answer a")) == ["Brannock Graywacke"]
+}
