@@ -8,9 +8,9 @@ import ./rules/notes { Choice, Notes }
 import ./rules/outcrop { invent }
 import ./rules/recheck
 
-live saved_notes = storage.slot("notes", Notes(), on.outside_change: start_over.stop())
+live saved_notes = storage.slot("notes", Notes(), on.outside_change: offer_undo.stop())
 live saved_kit = storage.slot<List<Tool>>("kit", Tool.all)
-live saved_seed = storage.slot<u32?>("practice", none, on.outside_change: start_over.stop())
+live saved_seed = storage.slot<u32?>("practice", none, on.outside_change: offer_undo.stop())
 
 pub live notes = @saved_notes.value
 pub live kit = @saved_kit.value
@@ -20,27 +20,29 @@ pub live candidates = narrowing.candidates(catalog.units, @notes)
 pub live rechecks = recheck.rechecks(catalog.units, @notes)
 
 pub fn choose(choice: Choice) {
-  start_over.stop()  // Its Undo would now erase this choice.
+  offer_undo.stop()  // Its Undo would now erase this choice.
   @saved_notes.change(it => it = it.after(choice))
 }
 
 pub fn withdraw(readings: [Reading]) {
-  start_over.stop()
+  offer_undo.stop()
   @saved_notes.change(it => it = it.without(readings))
 }
 
 // Clears the notes, for the practice outcrop with that seed, or with none for an outcrop of her
 // own.
-pub action start_over(seed: u32?) {
-  restart if running
-
-  (cleared, cleared_seed) = (copy @notes, @practice_seed)
+pub fn start_over(seed: u32?) {
+  if @notes != Notes() { offer_undo(copy @notes, @practice_seed) }
   @saved_notes.set(Notes())
   @saved_seed.set(seed)
-  if cleared == Notes() { return }
+}
+
+action offer_undo(cleared: Notes, seed: u32?) {
+  restart if running
+
   if await toasts.show_with_button("Observations cleared", "Undo") {
     @saved_notes.set(cleared)
-    @saved_seed.set(cleared_seed)
+    @saved_seed.set(seed)
   }
 }
 
