@@ -81,3 +81,14 @@ test "a double click on Another practice outcrop can still be undone" {
   tab.click("Show the answer")
   expect tab.texts(css(".answer a")) == ["Brannock Graywacke"]
 }
+
+test "her own observations are still there when she has finished practicing" {
+  tab = open_tab("/")
+  observe(tab, [:gray, :hard])
+  tab.click("Try a practice outcrop")
+  observe(tab, [:red])
+  tab.reload()
+  expect ticked(tab) == ["Fresh", "Red"]
+  tab.click("End practice")
+  expect ticked(tab) == ["Fresh", "Gray", "Scratches steel"]
+}
