@@ -1,5 +1,6 @@
 // Generated runs of presses, none of which may cost her any observations.
-import test_tabs { BrowserTab, css, open_tab }
+import test_tabs { BrowserTab, open_tab, wait }
+import ./rules/field_tests { Reading }
 import ./steps { observe, pick, ticked }
 
 with test_tabs
@@ -33,4 +34,31 @@ test "whatever buttons clear her observations, Undo brings them back with their 
   for press in presses { press_if_shown(tab, press.button) }
   press_if_shown(tab, "Undo")
   expect work(tab) == before
+}
+
+type Step = note(Reading) | weather | press(Clearing) | undo | linger | reload | change_tabs
+type Steps = List<Step> where it.size <= 8
+
+test "nothing that she does in practice changes her own observations" (steps: Steps) {
+  tabs = [open_tab("/"), open_tab("/")]
+  var current = 0
+  observe(tabs[current], [:gray, :hard])
+  tabs[current].click("Try a practice outcrop")
+  for step in steps {
+    tab = tabs[current]
+    match step {
+      :note(reading) => observe(tab, [reading])
+      :weather => pick(tab, "surface", "Weathered")
+      :press(clearing) => press_if_shown(tab, clearing.button)
+      :undo => press_if_shown(tab, "Undo")
+      :linger => wait(11s)
+      :reload => tab.reload()
+      :change_tabs => current = 1 - current
+    }
+
+    press_if_shown(tab, "Try a practice outcrop")
+  }
+
+  tabs[current].click("End practice")
+  for tab in tabs { expect ticked(tab) == ["Fresh", "Gray", "Scratches steel"] }
 }
