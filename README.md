@@ -13,8 +13,9 @@ and its rocks are invented. It's written in Stet, whose pages are experimental, 
 - With no rock to hand, press **Try a practice outcrop**. The page describes what each test shows, and
   you name the readings. Its answer says where you went wrong.
 
-Your observations, kit and practice outcrop are kept in the browser, and shared by its tabs. Starting
-over, and beginning or ending practice, clear the observations, with an Undo.
+Your observations, kit and practice outcrop are kept in the browser, and shared by its tabs. Practice has
+observations of its own, and yours are back when it ends. Starting over clears those that are showing, and
+leaving a practice outcrop clears its own. Either can be undone for ten seconds, until you note something new.
 
     stet run --watch    # serves the page, and needs Node 22.15 or later
     stet test           # some tests need Chromium

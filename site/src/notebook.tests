@@ -32,7 +32,11 @@ test "whatever buttons clear her observations, Undo brings them back with their 
   observe(tab, [:pebbly])
   before = work(tab)
   for press in presses { press_if_shown(tab, press.button) }
+  is_undone = tab.is_visible("Undo")
   press_if_shown(tab, "Undo")
+
+  // Beginning practice only sets her own aside, so there's nothing for Undo to do.
+  if not is_practice and not is_undone { press_if_shown(tab, "End practice") }
   expect work(tab) == before
 }
 

@@ -9,9 +9,7 @@ pub view NotedSoFar() {
     if notebook.notes != Notes() {
       <header>
         <strong>"Noted so far, on a {notebook.notes.surface.name} surface"</strong>
-        <button class="small" on.click={notebook.start_over(notebook.practice_seed)}>
-          "Start over"
-        </button>
+        <button class="small" on.click={notebook.start_over()}>"Start over"</button>
       </header>
       for reading in notebook.notes.readings { <Chip reading={reading}/> }
     }

@@ -6,7 +6,7 @@ import ../notebook
 import ../rules/field_tests { FieldTest }
 import ../rules/outcrop { Outcrop }
 
-pub fn visit_new_outcrop() { notebook.start_over(u32(Random.below(1_000_000))) }
+pub fn visit_new_outcrop() { notebook.go_to_outcrop(u32(Random.below(1_000_000))) }
 
 pub view Practice(outcrop: Outcrop) {
   var test = FieldTest.color
@@ -20,7 +20,7 @@ pub view Practice(outcrop: Outcrop) {
         <button class="small" on.click={@is_revealed = not @is_revealed}>
           if @is_revealed { "Hide the answer" } else { "Show the answer" }
         </button>
-        <button class="small" on.click={notebook.start_over(none)}>"End practice"</button>
+        <button class="small" on.click={notebook.go_to_outcrop(none)}>"End practice"</button>
       </div>
     </header>
     <tabs.Tabs

@@ -51,12 +51,12 @@ test "the answer names every misreading" {
   ]
 }
 
-test "practice that's begun by mistake is undone, and her own notes come back" {
+test "practice that's begun by mistake is ended, and her own notes come back" {
   tab = open_tab("/")
   observe(tab, [:gray])
   tab.click("Try a practice outcrop")
   expect ticked(tab) == ["Fresh"] and tab.count(css("#practice")) == 1
-  tab.click("Undo")
+  tab.click("End practice")
   expect ticked(tab) == ["Fresh", "Gray"] and tab.count(css("#practice")) == 0
 }
 
