@@ -1,18 +1,17 @@
-// Generated runs of presses, none of which may cost her any observations.
+// Runs of presses, none of which may cost her any observations.
+import random
 import test_tabs { BrowserTab, open_tab, wait }
 import ./rules/field_tests { Reading }
 import ./steps { observe, pick, ticked }
 
 with test_tabs
 
-table Clearing | button: Str {
-  start_over   | "Start over"
-  begin        | "Try a practice outcrop"
-  another      | "Another practice outcrop"
-  end          | "End practice"
-}
-
-type Clearings = List<Clearing> where it.size <= 5
+const clearings: List<Text> = [
+  "Start over",
+  "Try a practice outcrop",
+  "Another practice outcrop",
+  "End practice",
+]
 
 fn press_if_shown(tab: BrowserTab, button: Str) {
   if tab.is_visible(button) { tab.click(button) }
@@ -23,37 +22,43 @@ fn work(tab: BrowserTab) -> (List<Text>, Text?) {
   (ticked(tab), if tab.is_visible("End practice") { tab.stored(:local, "practice") } else { none })
 }
 
-test "whatever buttons clear her observations, Undo brings them back with their outcrop" (
-  is_practice: Bool,
-  presses: Clearings,
-) {
+test "whatever buttons clear her observations, Undo brings them back with their outcrop" {
+  is_practice = each(false, true)
   tab = open_tab("/")
   if is_practice { tab.click("Try a practice outcrop") }
   observe(tab, [:pebbly])
   before = work(tab)
-  for press in presses { press_if_shown(tab, press.button) }
-  is_undone = tab.is_visible("Undo")
-  press_if_shown(tab, "Undo")
+  for _ in 0..each(1..=4) {
+    offered = clearings.filter(button => tab.is_visible(button))
+    tab.click(offered[each(0..offered.size)])
+  }
 
-  // Beginning practice only sets her own aside, so there's nothing for Undo to do.
-  if not is_practice and not is_undone { press_if_shown(tab, "End practice") }
+  if is_practice or tab.is_visible("Undo") {
+    tab.click("Undo")
+  } else {
+    // Practice only sets her own aside, so there's nothing to undo.
+    press_if_shown(tab, "End practice")
+  }
+
   expect work(tab) == before
 }
 
-type Step = note(Reading) | weather | press(Clearing) | undo | linger | reload | change_tabs
-type Steps = List<Step> where it.size <= 8
+type Step = note | weather | clear | undo | linger | reload | change_tabs
 
-test "nothing that she does in practice changes her own observations" (steps: Steps) {
+// A few long runs cost far less than the 200 that a parameter would get.
+test "nothing that she does in practice changes her own observations" {
+  set_time_limit(120s)
+  var dice = random.new(each(0..8))
   tabs = [open_tab("/"), open_tab("/")]
   var current = 0
   observe(tabs[current], [:gray, :hard])
   tabs[current].click("Try a practice outcrop")
-  for step in steps {
+  for _ in 0..25 {
     tab = tabs[current]
-    match step {
-      :note(reading) => observe(tab, [reading])
+    match Step.all[dice.below(Step.all.size)] {
+      :note => observe(tab, dice.sample(Reading.all, 1))
       :weather => pick(tab, "surface", "Weathered")
-      :press(clearing) => press_if_shown(tab, clearing.button)
+      :clear => press_if_shown(tab, clearings[dice.below(clearings.size)])
       :undo => press_if_shown(tab, "Undo")
       :linger => wait(11s)
       :reload => tab.reload()
