@@ -76,6 +76,17 @@ test "a sheet opens at its top, and Back returns to the same place in the list" 
   expect 0 <= tab.bounding_box(css(".candidate:last-child a")).y < 500
 }
 
+test "Back from a unit that's ruled out returns to it in the list" {
+  tab = open_tab("/")
+  tab.resize(1280, 500)
+  observe(tab, [:pebbly])
+  tab.click("21 ruled out, and why")
+  tab.click(css(".ruled-out:last-child a"))
+  tab.click("Back to the register")
+  expect tab.is_visible("Hoarstone Quartzite")
+  expect 0 <= tab.bounding_box(css(".ruled-out:last-child a")).y < 500
+}
+
 test "a unit opens from the section too" {
   tab = open_tab("/")
   tab.click(css(".band text", text: "Sg"))
