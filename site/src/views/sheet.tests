@@ -1,4 +1,4 @@
-import test_tabs { BrowserTab, css, open_tab }
+import test_tabs { BrowserTab, css, open_tab, role }
 import ../steps { observe, pick, shown }
 
 with test_tabs
@@ -85,6 +85,28 @@ test "Back from a unit that's ruled out returns to it in the list" {
   tab.click("Back to the register")
   expect tab.is_visible("Hoarstone Quartzite")
   expect 0 <= tab.bounding_box(css(".ruled-out:last-child a")).y < 500
+}
+
+test "however a sheet is opened and left, the whole register is as it was" {
+  tab = open_tab("/")
+  tab.click("Try a practice outcrop")
+  observe(tab, [:conchoidal, :powder_fizz])
+  tab.click(role(:tab, "Magnetism"))
+  tab.click("Show the answer")
+  tab.click("23 ruled out, and why")
+  before = (tab.title(), tab.screen())
+  link = each(
+    ".candidate a",
+    ".ruled-out:last-child a",
+    "#advice a",
+    ".answer a",
+    ".band:not(.faded) text",
+  )
+  tab.click(css(link))
+  expect tab.texts(css("h1")).size == 1 and not tab.is_visible("What you observe")
+  expect tab.title() == "{tab.texts(css("h1"))[0]} · Outcrop Identification Register"
+  if each(false, true) { tab.back() } else { tab.click("Back to the register") }
+  expect (tab.title(), tab.screen()) == before
 }
 
 test "a unit opens from the section too" {
