@@ -9,12 +9,13 @@ import ./views/sheet { SheetScreen }
 const config = site.Config { base: "./" }
 
 view Page() {
+  live opened = router.query("unit")
+
   <Hatchings/>
   <toasts.ToastList/>
   <tooltips.Tooltips/>
-  if router.query("unit") is some(code) {
-    <SheetScreen key={code} code={code}/>
-  } else {
-    <Register/>
-  }
+
+  // The register stays behind a sheet, so that she comes back to it as she left it.
+  <div hidden={@opened is not none}><Register/></div>
+  if @opened is some(code) { <SheetScreen key={code} code={code}/> }
 }

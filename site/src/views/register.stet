@@ -12,7 +12,6 @@ import ./practice { Practice, visit_new_outcrop }
 
 pub view Register() {
   <main class="register">
-    <title>"Outcrop Identification Register"</title>
     <header class="masthead">
       <div>
         <p class="eyebrow">"Geological Survey of the Wyndrow District"</p>
