@@ -51,6 +51,17 @@ test "the answer names every misreading" {
   ]
 }
 
+test "the answer says so if she took a fresh face for a weathered one" {
+  tab = open_tab("/")
+  tab.store(:local, "practice", "1")
+  pick(tab, "surface", "Weathered")
+  tab.click("Show the answer")
+  expect tab.texts(css(".answer p")) == [
+    "It's the Brannock Graywacke. It's one of your 24 candidates.",
+    "The surface was fresh, so its color could be trusted.",
+  ]
+}
+
 test "practice that's begun by mistake is ended, and her own notes come back" {
   tab = open_tab("/")
   observe(tab, [:gray])
