@@ -1,4 +1,10 @@
+import json
 import test_tabs { BrowserTab, css, open_tab, role }
+import ../district/catalog
+import ../rules/field_tests { Reading }
+import ../rules/notes { Choice, Surface }
+import ../rules/outcrop { invent }
+import ../rules/samples { noting }
 import ../steps { observe, pick, ticked }
 
 with test_tabs
@@ -60,6 +66,23 @@ test "the answer says so if she took a fresh face for a weathered one" {
     "It's the Brannock Graywacke. It's one of your 24 candidates.",
     "The surface was fresh, so its color could be trusted.",
   ]
+}
+
+// Seed 1 gives a fresh outcrop, and 7 a weathered one.
+test "the answer corrects any choice that isn't what the outcrop shows, and no other" {
+  set_time_limit(120s)
+  seed: u32 = each(1, 7)
+  outcrop = invent(catalog.units, seed)
+  tab = open_tab("/")
+  tab.store(:local, "practice", "{seed}")
+  tab.click("Show the answer")
+  truth = noting(outcrop.readings).after(:surface(outcrop.surface))
+  surfaces = Surface.all.map(surface => Choice.surface(surface))
+  for choice in surfaces + Reading.all.map(reading => Choice.reading(reading)) {
+    tab.store(:local, "practice-notes", json.encode(truth.after(choice)))
+    corrections = tab.count(css(".answer p + p"))
+    expect corrections == if truth.has_chosen(choice) { 0 } else { 1 }
+  }
 }
 
 test "practice that's begun by mistake is ended, and her own notes come back" {
