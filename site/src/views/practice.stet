@@ -64,8 +64,11 @@ view Answer(outcrop: Outcrop) {
         "{noted.test.label}: you noted “{noted.label}”, but it was “{outcrop.reading(noted.test).label}”."
       </p>
     }
-    if outcrop.surface == :weathered and notebook.notes.surface == :fresh {
-      <p>"The surface was weathered, so its color couldn't be trusted."</p>
+    if notebook.notes.surface != outcrop.surface {
+      match outcrop.surface {
+        :fresh => <p>"The surface was fresh, so its color could be trusted."</p>
+        :weathered => <p>"The surface was weathered, so its color couldn't be trusted."</p>
+      }
     }
   </div>
 }
