@@ -34,6 +34,7 @@ These are proved for any catalog and any observations, about the functions in si
 - **Counts.** The count for each choice in the facets is the number of candidates that choosing it gives.
 - **Observations stay put.** A choice changes its own test's reading, or the surface, and nothing else,
   whether or not anything fits. Withdrawing readings removes just those. No test has two readings.
+  A choice counts as ticked exactly when making it would change nothing.
 - **The next test** is untried, is possible with your kit, isn't a weathered color, and has a result that
   would keep some candidates but not all. No other such test leaves fewer at worst. One is suggested
   whenever there is one, and no result leaves more than its "at most".
@@ -45,8 +46,8 @@ These are proved for any catalog and any observations, about the functions in si
 - **A Withdraw button's count** is never 0, and withdrawing its readings leaves exactly its units.
 - **A lookalike** is another unit, and no unit has fewer decisive tests against the first. A test is
   decisive exactly when no result fits both.
-- **A practice outcrop** is of a unit in the catalog, and gives only readings that its record allows,
-  apart from a weathered color.
+- **A practice outcrop** is of a unit in the catalog, and has one reading for each test. Its record
+  allows them all, apart from a weathered color.
 
 Where the proofs stop:
 

@@ -37,6 +37,12 @@ pub fn Notes.has_tried(self, test: FieldTest) -> Bool {
 pub fn Notes.trusts(self, test: FieldTest) -> Bool { test != :color or @surface == :fresh }
 
 pub fn Notes.has_chosen(self, choice: Choice) -> Bool {
+  // A choice is ticked exactly when making it would change nothing.
+  spec chosen = @after(choice)
+  claim result
+    == (chosen.surface == @surface
+      and every reading: Reading { chosen.readings.has(reading) == @readings.has(reading) })
+
   match choice {
     :reading(reading) => @readings.has(reading)
     :untried(test) => not @has_tried(test)

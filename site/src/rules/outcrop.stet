@@ -13,6 +13,10 @@ pub fn invent(units: [Unit], seed: u32) -> Outcrop {
   require not units.is_empty()
   claim units.has(result.unit)
 
+  // Every test has a reading, and only one.
+  claim result.readings.size == FieldTest.all.size
+  claim every i, reading in result.readings { reading.test == FieldTest.all[i] }
+
   // Practice is fair: only a stain can differ from what's on record for the unit.
   claim every reading in result.readings {
     result.unit.profile.allows(reading) or (reading.test == :color and result.surface == :weathered)
