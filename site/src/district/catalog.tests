@@ -1,7 +1,14 @@
 import ../rules/lookalike { decisive_tests }
+import ../rules/field_tests { FieldTest }
 
 test "every record is filed under its own test" {
   expect units.filter(unit => not unit.profile.is_well_formed()).is_empty()
+}
+
+// A range of colors would match whichever happen to be listed between its ends.
+test "no unit has a range for a test that has no scale" {
+  test = each(FieldTest.color, FieldTest.fossils, FieldTest.fracture)
+  expect not units.any(unit => unit.profile.record(test) is :between(_, _))
 }
 
 test "no two units share a code or a name" {

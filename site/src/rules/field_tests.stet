@@ -85,7 +85,12 @@ pub fn FieldTest.is_possible_with(self, kit: [Tool]) -> Bool {
   kit.has(tool)
 }
 
+expect FieldTest.grain.readings() == [:very_fine, :fine, :medium, :coarse, :pebbly]
+expect FieldTest.bedding.readings() == [:laminated, :thin_beds, :medium_beds, :thick_beds, :massive]
+expect FieldTest.acid.readings() == [:no_fizz, :powder_fizz, :weak_fizz, :brisk_fizz]
 expect FieldTest.hardness.readings() == [:soft, :firm, :hard]
+expect FieldTest.magnetism.readings() == [:no_pull, :faint_pull, :strong_pull]
+
 expect FieldTest.all.filter(test => test.is_possible_with([])) == [:color, :bedding, :fossils]
 expect FieldTest.acid.is_possible_with([:acid]) and not FieldTest.acid.is_possible_with([:lens])
 
