@@ -66,9 +66,11 @@ These are only tested:
 - How ties are broken between tests, and between lookalikes.
 - That the catalog is well formed, that a test other than color parts any two of its units, and that
   with a full kit every path through the advice ends at one unit, if each result fits some candidate.
-- Saving, Undo, two tabs at once, and fitting a narrow window.
+- That practice never changes your own observations, and that its answer corrects just what you got wrong.
+- That you come back from a sheet to the register as you left it.
+- Saving, Undo, two tabs at once, fitting a narrow window, and the layout of a printed sheet.
 
-The printed sheet has no test, and the page has been tried only in Chromium.
+The page has been tried only in Chromium.
 
 ## Where the brief was silent
 

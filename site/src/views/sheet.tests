@@ -109,6 +109,18 @@ test "however a sheet is opened and left, the whole register is as it was" {
   expect (tab.title(), tab.screen()) == before
 }
 
+test "a printed sheet fits one page, with its column beside its text and nothing else" {
+  tab = open_tab("/?unit={each("Cc", "Cm")}")
+  tab.resize(718, 980)  // This is inside the margins of both A4 and Letter.
+  expect tab.is_visible("Print")
+  tab.set_printing(true)
+  expect not tab.is_visible("Print") and tab.texts(css("h1")).size == 1
+  expect not tab.overflows_horizontally(css("html"))
+  expect tab.bounding_box(css("article")).height <= 980
+  column = tab.bounding_box(css("article figure"))
+  expect column.x + column.width <= tab.bounding_box(css(".account")).x
+}
+
 test "a unit opens from the section too" {
   tab = open_tab("/")
   tab.click(css(".band text", text: "Sg"))
