@@ -4,6 +4,17 @@ Which of several gray, fine-grained units is this outcrop? This page narrows the
 Wyndrow district by what you observe, and names the test that would best split the rest. The district
 and its rocks are invented. It's written in Stet, whose pages are experimental, and has no server.
 
+## Questions for the owner
+
+- **Should finding no fossils rule a unit out?** It rules out five. Miss the shells in the Knoll Limestone,
+  and the page may name the Dovecote Limestone. It could rule out none, at the cost of more tests.
+- **Should a unit be named when only gaps in its record keep it?** Graptolites and a strong pull give "One
+  unit fits: Hoarstone Quartzite", which has no record for either. Only the list of candidates says so.
+  The advice and the sheet could warn of it too.
+- **Should a test be suggested when only such a gap lets it split?** It is, as one that "may" help.
+- **Should a missing lens or blade skip its whole test?** It does, though pebbles need no lens and a
+  fingernail needs no blade. The kit could go by reading instead.
+
 ## Using it
 
 - Tick what you observe, or answer the suggested test. The number beside a choice is how many units it
