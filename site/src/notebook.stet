@@ -39,7 +39,7 @@ pub fn start_over() {
 
 // Goes to the practice outcrop with that seed, or with none back to her own.
 pub fn go_to_outcrop(seed: u32?) {
-  if @practice_seed is not none { start_over() }
+  if @practice_seed is not none { start_over() } else { @practice_notes.set(Notes()) }
   @saved_seed.set(seed)
 }
 
