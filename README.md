@@ -4,17 +4,6 @@ Which of several gray, fine-grained units is this outcrop? This page narrows the
 Wyndrow district by what you observe, and names the test that would best split the rest. The district
 and its rocks are invented. It's written in Stet, whose pages are experimental, and has no server.
 
-## Questions for the owner
-
-- **Should finding no fossils rule a unit out?** It rules out five. Miss the shells in the Knoll Limestone,
-  and the page may name the Dovecote Limestone. It could rule out none, at the cost of more tests.
-- **Should a unit be named when only gaps in its record keep it?** Graptolites and a strong pull give "One
-  unit fits: Hoarstone Quartzite", which has no record for either. Only the list of candidates says so.
-  The advice and the sheet could warn of it too.
-- **Should a test be suggested when only such a gap lets it split?** It is, as one that "may" help.
-- **Should a missing lens or blade skip its whole test?** It does, though pebbles need no lens and a
-  fingernail needs no blade. The kit could go by reading instead.
-
 ## Using it
 
 - Tick what you observe, or answer the suggested test. The number beside a choice is how many units it
@@ -34,6 +23,24 @@ leaving a practice outcrop clears its own. Either can be undone for ten seconds,
     stet release        # writes the site to site/dist
 
 ## Its rules
+
+The owner has settled these, beyond what SPEC.md says.
+
+- **"None found" rules out no unit,** since fossils are easily missed. It's still an observation, and
+  fossils then count as tried, but it's never a reason against a unit or something to recheck. So with a
+  full kit the advice may end undecided, though only after None found. Lookalikes and practice outcrops go
+  by the records as written.
+- **A doubtful fit says so.** A candidate's fit is in doubt when it has no record for a test that you
+  noted, or when you noted None found and its fossil record lacks that. The list, the advice under "One unit
+  fits" and "No test left", and "Your outcrop" on its sheet each name all such tests, and the fossils to
+  look for. It still counts as a candidate. A unit with no doubt gets no warning, nor does one that's ruled out.
+- **A test that can split only through a gap** in a record is suggested, as one that "may" help.
+- **A missing tool skips its whole test,** even the readings that could be made without it.
+- **Each unit named under "No test left" or "Recheck"** is a link to its sheet.
+- **The keyboard keeps its place.** After Back from a sheet, the focus is on the link that opened it, or on
+  the advice if there's no such link now. A button of the phone's jump bar moves the focus to the part it shows.
+
+## What's proved and what's tested
 
 These are proved for any catalog and any observations, about the functions in site/src/rules.
 
@@ -88,7 +95,6 @@ The page has been tried only in Chromium.
 - The *best* test is the one whose least helpful result leaves the fewest units, since you can check that
   against the counts. A tie goes to the one that leaves fewer on average.
 - A choice that leaves no units can still be made, since it may be what you saw.
-- "None found" is a reading for fossils. It rules out only units whose fossils can't be missed.
 - Lacking a tool only stops its test from being suggested. You can still record a result for it.
 - A tie between lookalikes goes to one that could pass in color and grain.
 
