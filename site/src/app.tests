@@ -29,6 +29,17 @@ test "a unit that's kept by two gaps in its record names both" {
     == ["Kept: no record for fossils", "Kept: no record for magnetism"]
 }
 
+test "None found rules out no unit, and is saved and withdrawn like any observation" {
+  tab = open_tab("/")
+  tab.click("None found, leaves 24 units")
+  tab.reload()
+  expect shown(tab).size == 24 and ticked(tab) == ["Fresh", "None found"]
+  tab.click("Withdraw Fossils: none found")
+  expect ticked(tab) == ["Fresh"]
+  tab.click("Shells, leaves 5 units")
+  expect shown(tab) == ["Pd", "Cs", "Ch", "Sk", "Oq"]
+}
+
 test "a weathered surface stops color from ruling anything out" {
   tab = open_tab("/")
   observe(tab, [:red, :very_fine])

@@ -46,7 +46,8 @@ pub fn Model.noting(self, reading: Reading) -> Model {
 // The tests whose readings count against a unit.
 pub fn Model.against(self, unit: Unit) -> List<FieldTest> {
   believed = if @surface == :weathered { @forgetting([:color]).readings } else { @readings }
-  believed.filter(reading => not can_give(unit, reading)).map(reading => reading.test)
+  telling = believed.filter(reading => reading != :barren)
+  telling.filter(reading => not can_give(unit, reading)).map(reading => reading.test)
 }
 
 pub fn Model.left(self) -> List<Unit> { catalog.units.filter(unit => @against(unit).is_empty()) }

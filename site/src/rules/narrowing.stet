@@ -12,9 +12,10 @@ pub fn rules_out(reading: Reading, unit: Unit, notes: Notes) -> Bool {
     :one_of(readings) => every listed in readings { listed != reading }
   }
 
-  claim result == (disagrees and not is_weathered_color)
+  claim result == (disagrees and not is_weathered_color and reading != :barren)
 
-  notes.trusts(reading.test) and not unit.profile.allows(reading)
+  // Fossils are easily missed, so finding none counts against no unit.
+  reading != :barren and notes.trusts(reading.test) and not unit.profile.allows(reading)
 }
 
 // The observations that count against a unit.
@@ -23,6 +24,8 @@ pub fn conflicts(unit: Unit, notes: Notes) -> List<Reading> {
   claim every reading: Reading {
     result.has(reading) == (notes.readings.has(reading) and rules_out(reading, unit, notes))
   }
+
+  claim not result.has(:barren)
 
   // Each is there once, since their number is how near the unit comes to fitting.
   claim result.all_distinct(reading => reading.test)
@@ -58,7 +61,8 @@ pub fn count_after(units: [Unit], notes: Notes, choice: Choice) -> Size {
 }
 
 // The worst harm would be to lose the unit that she's standing on. That can't come of writing down
-// a reading that the unit can give, a test that the survey never made on it, or a weathered color.
+// a reading that the unit can give, a test that the survey never made on it, a weathered color, or
+// that she found no fossils.
 pub proof fn an_honest_reading_keeps_the_unit(
   units: [Unit],
   notes: Notes,
@@ -69,6 +73,7 @@ pub proof fn an_honest_reading_keeps_the_unit(
   require unit.profile.allows(reading)
     or unit.profile.record(reading.test) is :unrecorded
     or (reading.test == :color and notes.surface == :weathered)
+    or reading == :barren
   claim candidates(units, notes.after(:reading(reading))).has(unit)
 }
 
@@ -77,4 +82,9 @@ pub proof fn doubt_loses_no_unit(units: [Unit], notes: Notes, unit: Unit, choice
   require candidates(units, notes).has(unit)
   require choice is :untried(_) | :surface(:weathered)
   claim candidates(units, notes.after(choice)).has(unit)
+}
+
+pub proof fn finding_no_fossils_is_like_not_looking(units: [Unit], notes: Notes) {
+  claim candidates(units, notes.after(:reading(:barren)))
+    == candidates(units, notes.after(:untried(:fossils)))
 }

@@ -77,3 +77,25 @@ test "a double click on a result records just that result" {
   tab.double_click(css(".outcome .name", text: "Blocky"))
   expect ticked(tab) == ["Fresh", "Gray", "Very fine", "Blocky"]
 }
+
+test "missing the Knoll Limestone's fossils doesn't name another unit" {
+  tab = open_tab("/")
+  observe(tab, [:blocky, :thin_beds, :barren])
+  expect shown(tab) == ["Cc", "Sw", "Sk"]
+  expect heading(tab) == "Note the fresh color"
+  expect tab.is_visible("Whatever you find, at most 2 of the 3 will remain.")
+}
+
+test "two shales that differ only in fossils stay undecided until she finds some" {
+  tab = open_tab("/")
+  observe(tab, [:platy, :soft, :black, :no_fizz])
+  expect heading(tab) == "Search for fossils"
+  expect tab.is_visible("No test you can make is sure to narrow these 2, but this one may.")
+  tab.click(css(".outcome .name", text: "None found"))
+  expect tab.is_visible("No test left") and shown(tab) == ["Cs", "Sp"]
+  observe(tab, [:graptolites])
+  expect heading(tab) == "Pencil Gill Shale"
+  tab.click("Open its survey sheet")
+  expect tab.texts(css(".lookalike a")) == ["Lantern Shale"]
+  expect tab.texts(css(".tell strong")) == ["Search for fossils."]
+}

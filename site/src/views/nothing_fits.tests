@@ -50,3 +50,17 @@ test "a weathered color isn't blamed, and withdrawing leaves the surface weather
   expect shown(tab) == ["Ct", "Or", "Ot", "Oq"]  // None of these is ever buff.
   expect ticked(tab) == ["Weathered", "Buff", "Scratches steel", "Conchoidal"]
 }
+
+test "None found is never to be rechecked, or a reason against a unit" {
+  tab = open_tab("/")
+  observe(tab, [:coarse, :brisk_fizz, :barren])
+  expect shown(tab) == ["Ch"]
+  observe(tab, [:hard])
+  expect tab.texts(css(".recheck h3")) == ["Recheck acid", "Recheck hardness"]
+  expect tab.texts(css(".recheck:not(:last-child) strong"))
+    == ["Ember Sandstone", "Quernby Grit", "Brannock Graywacke"]
+  expect tab.texts(css(".recheck:last-child strong")) == ["Highscar Limestone"]
+  tab.visit("/?unit=Ch")
+  expect tab.texts(css("dl > :last-child dd")) == ["Ruled out by hardness"]
+  expect tab.is_visible("You noted: none found")
+}
