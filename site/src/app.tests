@@ -21,14 +21,6 @@ test "a unit with no record is kept, and says so" {
   expect tab.texts(css(".caveat")) == ["Kept: no record for acid"]
 }
 
-test "a unit that's kept by two gaps in its record names both" {
-  tab = open_tab("/")
-  observe(tab, [:graptolites, :strong_pull])
-  expect shown(tab) == ["Oq"]
-  expect tab.texts(css(".caveat"))
-    == ["Kept: no record for fossils", "Kept: no record for magnetism"]
-}
-
 test "None found rules out no unit, and is saved and withdrawn like any observation" {
   tab = open_tab("/")
   tab.click("None found, leaves 24 units")

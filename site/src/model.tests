@@ -52,6 +52,24 @@ pub fn Model.against(self, unit: Unit) -> List<FieldTest> {
 
 pub fn Model.left(self) -> List<Unit> { catalog.units.filter(unit => @against(unit).is_empty()) }
 
+// Why a candidate's fit is in doubt, in the page's words.
+pub fn Model.caveats(self, unit: Unit) -> List<Text> {
+  var caveats = List<Text>()
+  for reading in @readings {
+    if record_of(unit, reading.test) is :unrecorded {
+      caveats.push("no record for {reading.test.label.lower_ascii()}")
+    }
+  }
+
+  kinds = results_of(:fossils).filter(reading => can_give(unit, reading))
+  if @readings.has(:barren) and not kinds.has(:barren) {
+    names = kinds.map(kind => kind.label.lower_ascii()).join(" or ")
+    caveats.push("its fossils may have been missed, so look for {names}")
+  }
+
+  caveats
+}
+
 pub fn Model.counts(self, test: FieldTest) -> List<Int> {
   results_of(test).map(reading => @noting(reading).left().size)
 }

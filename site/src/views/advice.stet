@@ -7,6 +7,7 @@ import ../rules/field_tests { FieldTest, Reading }
 import ../rules/narrowing { candidates }
 import ../rules/next_test { best_test, missed_test, most_left }
 import ../rules/unit { Unit }
+import ./caveats { Caveats }
 import ./hint { Hint }
 import ./nothing_fits { NothingFits }
 import ./practice { Sighting }
@@ -30,6 +31,7 @@ pub view Advice() {
 view Identified(unit: Unit) {
   <p class="eyebrow">"One unit fits"</p>
   <div class="identified"><Swatch unit={unit}/><h2>{unit.name}</h2></div>
+  <Caveats unit={unit}/>
   <p>{unit.description}</p>
   <p><strong>"To confirm it: "</strong>{unit.field_mark}</p>
   <a class="button primary" href={links.sheet(unit)}>"Open its survey sheet"</a>
@@ -43,7 +45,9 @@ view Undecided() {
     <h2>"Nothing you can try separates these {notebook.candidates.size}"</h2>
     <p>"Look for each one's field mark, or walk to a contact and identify the unit next to it."</p>
     for unit in notebook.candidates {
-      <p class="field-mark"><strong>"{unit.name}: "</strong>{unit.field_mark}</p>
+      <p class="field-mark">
+        <strong>"{unit.name}: "</strong>{unit.field_mark}<Caveats unit={unit}/>
+      </p>
     }
   }
   if missed_test(catalog.units, notebook.notes, notebook.kit) is some(test)

@@ -35,7 +35,7 @@ test "tests are skipped as the kit empties, and the kit outlasts a reload" {
   expect heading(tab) == "Nothing you can try separates these 2"
   expect tab.texts(css(".field-mark")) == [
     "Dovecote Limestone: Clear specks of calcite, called bird's eyes, dot the rock.",
-    "Millbeck Cementstone: The tops of beds are crazed with mud cracks.",
+    "Millbeck Cementstone: The tops of beds are crazed with mud cracks. In doubt: no record for magnetism",
   ]
   expect tab.texts(css(".missed")) == ["With dilute acid, the acid test would do better."]
   tab.click("Dilute acid")

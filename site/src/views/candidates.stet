@@ -6,6 +6,7 @@ import ../notebook
 import ../rules/narrowing { conflicts, fits }
 import ../rules/unit { Unit }
 import ../wording
+import ./caveats { Caveats }
 
 pub view Candidates() {
   live ruled_out = catalog.units.filter(unit => not fits(unit, notebook.notes))
@@ -34,14 +35,9 @@ pub view Candidates() {
 }
 
 view Candidate(unit: Unit) {
-  live unconfirmed =
-    notebook.notes.readings.filter(reading => unit.profile.record(reading.test) is :unrecorded)
-
   <Entry unit={unit} class="candidate">
     <small>"{unit.profile.color.text()} · {unit.profile.grain.text()}"</small>
-    for reading in @unconfirmed {
-      <small class="caveat">"Kept: no record for {reading.test.label.lower_ascii()}"</small>
-    }
+    <Caveats unit={unit} lead="Kept"/>
   </Entry>
 }
 

@@ -5,3 +5,8 @@
 .characters :global(tr) { --row-background: var(--card); }
 .characters :global(:is(th, td)) { height: auto; min-width: 0; padding: 0.35rem 0.5rem; white-space: normal; }
 .characters :global(tr:has(.decisive)) { --row-background: var(--paper); }
+
+/* This leaves room on the page for the warnings under "Your outcrop". */
+@media print {
+  .characters :global(:is(th, td)) { padding-block: 0.15rem; }
+}

@@ -1,7 +1,7 @@
 // Reads back every figure and list on the register, and compares it with the plain model.
 import json
 import test_tabs { BrowserTab, css, open_tab }
-import ../model { Model, record_of }
+import ../model { Model, can_give, record_of, results_of }
 import ../rules/field_tests { FieldTest, Reading, Tool }
 import ../rules/notes { Surface }
 import ../rules/samples { codes, noting }
@@ -17,7 +17,19 @@ test "the register agrees with the model" (
   surface: Surface,
   lacking: List<Tool>,
 ) {
-  kit = Tool.all.filter(tool => not lacking.has(tool))
+  expect_register(readings, surface, Tool.all.filter(tool => not lacking.has(tool)))
+}
+
+// Generated observations seldom have None found and leave just a few units.
+test "the register agrees with the model when she finds no fossils at each unit" {
+  set_time_limit(120s)
+  unit = catalog.units[each(0..catalog.units.size)]
+  tried: List<FieldTest> = [:color, :bedding, :fracture, :magnetism]
+  seen = tried.filter_map(test => results_of(test).first_where(reading => can_give(unit, reading)))
+  expect_register(seen + [:barren], :fresh, [])
+}
+
+fn expect_register(readings: [Reading], surface: Surface, kit: List<Tool>) {
   var model = Model { surface }
   for reading in readings { model = model.noting(reading) }
   tab = open_tab("/")
@@ -25,6 +37,7 @@ test "the register agrees with the model" (
   tab.store(:local, "notes", json.encode(noting(model.readings).after(:surface(surface))))
 
   expect_units(tab, model)
+  expect_caveats(tab, model, kit)
   expect_facets(tab, model)
   expect_suggestion(tab, model, kit)
   expect_missed_tool(tab, model, kit)
@@ -46,6 +59,22 @@ fn expect_units(tab: BrowserTab, model: Model) {
       .map(test => "{test.label} on record: {record_of(unit, test).text().lower_ascii()}")
   )
   expect tab.texts(css(".ruled-out small")) == reasons
+}
+
+// Each warning has to follow the name of its own unit.
+fn expect_caveats(tab: BrowserTab, model: Model, kit: [Tool]) {
+  var listed = List<Text>(), advised = List<Text>()
+  left = model.left()
+  for unit in left {
+    listed.push(unit.name)
+    listed += model.caveats(unit).map(caveat => "Kept: {caveat}")
+    advised.push(if left.size == 1 { unit.name } else { "{unit.name}:" })
+    advised += model.caveats(unit).map(caveat => "In doubt: {caveat}")
+  }
+
+  if model.suggestion(kit) is not none { advised.clear() }
+  expect tab.texts(css(".candidate a, #candidates .caveat")) == listed
+  expect tab.texts(css(".identified h2, .field-mark strong, #advice .caveat")) == advised
 }
 
 fn expect_facets(tab: BrowserTab, model: Model) {

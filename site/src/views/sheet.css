@@ -21,7 +21,12 @@ dl {
 }
 
 dl > div { display: block; }
-dd { margin: 0; }
+dd { margin: 0; --caveat-size: 0.8rem; }
+
+/* A warning is given the width that the other facts can spare, so that the sheet prints on one page. */
+@media print, (width >= 52rem) {
+  dl:has(:global(.caveat)) { grid-template-columns: repeat(3, minmax(max-content, 1fr)) auto; }
+}
 
 .body { display: grid; grid-template-columns: minmax(0, 2fr) minmax(0, 3fr); gap: 1.5rem 2.5rem; }
 .account { display: grid; grid-template-columns: minmax(0, 1fr); align-content: start; gap: 1.25rem; }
@@ -29,10 +34,12 @@ article :global(h2) { margin-bottom: 0.4rem; font-size: 1.2rem; }
 article :global(.prose) { font: 1.05rem/1.45 var(--font-heading); }
 
 @media screen and (width < 52rem) {
+  dl > div:has(:global(.caveat)) { grid-column: 1 / -1; }
   .body { grid-template-columns: minmax(0, 1fr); }
 }
 
 @media print {
   main { padding: 0; }
   nav { display: none; }
+  article :global(.prose) { font-size: 0.9rem; line-height: 1.35; }
 }

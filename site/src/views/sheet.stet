@@ -5,10 +5,12 @@ import ../district/catalog
 import ../drawing/column { Column }
 import ../links
 import ../notebook
+import ../rules/doubts { doubts_about }
 import ../rules/lookalike { closest_lookalike }
 import ../rules/narrowing { conflicts }
 import ../rules/unit { Unit }
 import ../wording
+import ./caveats { Caveats }
 import ./comparison { Comparison }
 
 pub view SheetScreen(code: Str) {
@@ -72,7 +74,10 @@ view Verdict(unit: Unit) {
   if notebook.notes.readings.is_empty() {
     "Nothing observed yet"
   } else if @against.is_empty() {
-    <span class="success">"Fits your observations"</span>
+    <span class.success={doubts_about(unit, notebook.notes).is_empty()}>
+      "Fits your observations"
+    </span>
+    <Caveats unit={unit}/>
   } else {
     <span class="danger">"Ruled out by {wording.tests_of(@against)}"</span>
   }

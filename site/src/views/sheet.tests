@@ -1,4 +1,5 @@
 import test_tabs { BrowserTab, css, open_tab, role }
+import ../model { Model }
 import ../steps { observe, pick, shown }
 
 with test_tabs
@@ -119,6 +120,30 @@ test "a printed sheet fits one page, with its column beside its text and nothing
   expect tab.bounding_box(css("article")).height <= 980
   column = tab.bounding_box(css("article figure"))
   expect column.x + column.width <= tab.bounding_box(css(".account")).x
+}
+
+test "every sheet gives the model's doubts, and still prints on one page" {
+  set_time_limit(120s)
+  model = Model { readings: [:barren, :no_pull] }
+  tab = open_tab("/")
+  observe(tab, model.readings)
+  tab.resize(718, 980)
+  tab.set_printing(true)
+  for unit in catalog.units {
+    tab.visit("/?unit={unit.code}")
+    caveats = if model.left().has(unit) { model.caveats(unit) } else { [] }
+    expect tab.texts(css("dd .caveat")) == caveats.map(caveat => "In doubt: {caveat}")
+    expect tab.bounding_box(css("article")).height <= 980
+  }
+}
+
+test "a sheet with both doubts and every test noted prints on one page" {
+  tab = open_tab("/")
+  observe(tab, [:gray, :fine, :medium_beds, :barren, :brisk_fizz, :firm, :blocky, :no_pull])
+  tab.visit("/?unit=Sk")
+  tab.resize(718, 980)
+  tab.set_printing(true)
+  expect tab.count(css("dd .caveat")) == 2 and tab.bounding_box(css("article")).height <= 980
 }
 
 test "a unit opens from the section too" {

@@ -1,0 +1,18 @@
+// The warnings about a doubtful fit, which the list, the advice and the sheet all give.
+import ../notebook
+import ../rules/doubts { Doubt, doubts_about }
+import ../rules/unit { Unit }
+
+pub view Caveats(unit: Unit, lead: Str = "In doubt") {
+  for reason in doubts_about(unit, notebook.notes).map(describe) {
+    <small class="caveat">"{lead}: {reason}"</small>
+  }
+}
+
+fn describe(doubt: Doubt) -> Text {
+  match doubt {
+    :no_record(test) => "no record for {test.label.lower_ascii()}"
+    :missed_fossils(record) =>
+      "its fossils may have been missed, so look for {record.text().lower_ascii()}"
+  }
+}
