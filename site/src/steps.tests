@@ -12,6 +12,18 @@ pub fn observe(tab: BrowserTab, readings: [Reading]) {
 
 pub fn shown(tab: BrowserTab) -> List<Text> { tab.texts(css(".candidate .code")) }
 
+// Follows each link in the advice and comes back, and gives the heading of the sheet that it opened.
+pub fn sheets_linked_from_advice(tab: BrowserTab) -> List<Text> {
+  var headings = List<Text>()
+  for name in tab.texts(css("#advice a")) {
+    tab.click(css("#advice a", text: name))
+    headings += tab.texts(css("h1"))
+    tab.back()
+  }
+
+  headings
+}
+
 pub fn ticked(tab: BrowserTab) -> List<Text> {
   tab.texts(css(".option:not(.untried) input:checked + .name"))
 }

@@ -46,7 +46,9 @@ view Undecided() {
     <p>"Look for each one's field mark, or walk to a contact and identify the unit next to it."</p>
     for unit in notebook.candidates {
       <p class="field-mark">
-        <strong>"{unit.name}: "</strong>{unit.field_mark}<Caveats unit={unit}/>
+        <strong><a href={links.sheet(unit)}>{unit.name}</a>": "</strong>
+        {unit.field_mark}
+        <Caveats unit={unit}/>
       </p>
     }
   }

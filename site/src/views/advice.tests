@@ -1,5 +1,5 @@
 import test_tabs { BrowserTab, css, open_tab }
-import ../steps { observe, pick, shown, ticked }
+import ../steps { observe, pick, sheets_linked_from_advice, shown, ticked }
 
 with test_tabs
 
@@ -93,6 +93,7 @@ test "two shales that differ only in fossils stay undecided until she finds some
   expect tab.is_visible("No test you can make is sure to narrow these 2, but this one may.")
   tab.click(css(".outcome .name", text: "None found"))
   expect tab.is_visible("No test left") and shown(tab) == ["Cs", "Sp"]
+  expect sheets_linked_from_advice(tab) == ["Lantern Shale", "Pencil Gill Shale"]
   observe(tab, [:graptolites])
   expect heading(tab) == "Pencil Gill Shale"
   tab.click("Open its survey sheet")

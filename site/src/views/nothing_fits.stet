@@ -1,5 +1,6 @@
 // The advice when no unit fits: which observations to look at again.
 import ../drawing/hatching { Swatch }
+import ../links
 import ../notebook
 import ../rules/field_tests { method }
 import ../rules/recheck { Recheck }
@@ -25,7 +26,7 @@ view Suspect(recheck: Recheck) {
         <li>
           <Swatch unit={unit}/>
           <div>
-            <strong>{unit.name}</strong>
+            <strong><a href={links.sheet(unit)}>{unit.name}</a></strong>
             for reading in recheck.readings {
               <small>{wording.recorded(unit, reading.test)}</small>
             }

@@ -1,5 +1,5 @@
 import test_tabs { css, open_tab }
-import ../steps { observe, pick, shown, ticked }
+import ../steps { observe, pick, sheets_linked_from_advice, shown, ticked }
 
 with test_tabs
 
@@ -60,7 +60,9 @@ test "None found is never to be rechecked, or a reason against a unit" {
   expect tab.texts(css(".recheck:not(:last-child) strong"))
     == ["Ember Sandstone", "Quernby Grit", "Brannock Graywacke"]
   expect tab.texts(css(".recheck:last-child strong")) == ["Highscar Limestone"]
-  tab.visit("/?unit=Ch")
+  expect sheets_linked_from_advice(tab)
+    == ["Ember Sandstone", "Quernby Grit", "Brannock Graywacke", "Highscar Limestone"]
+  tab.click(css(".recheck:last-child a"))
   expect tab.texts(css("dl > :last-child dd")) == ["Ruled out by hardness"]
   expect tab.is_visible("You noted: none found")
 }
