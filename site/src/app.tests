@@ -132,6 +132,21 @@ test "on a phone, the bar has the tally and leads to the candidates" {
   expect 0 <= tab.bounding_box(css("#candidates")).y < 100
 }
 
+test "a button of the bar moves the focus to the part that it shows, and Tab goes on from there" {
+  (button, part, first) = each(
+    ("Observe", "#observations", "#facet-surface input:checked"),
+    ("Advice", "#advice", ".outcome:first-child"),
+    ("24 of 24 units fit", "#candidates", ".candidate:first-child a"),
+  )
+  tab = open_tab("/")
+  tab.resize(390, 700)
+  tab.press_in(css(".jump-bar button", text: button), "enter")
+  wait(1s)
+  expect tab.is_focused(css(part)) and 0 <= tab.bounding_box(css(part)).y < 100
+  tab.press("tab")
+  expect tab.is_focused(css(first))
+}
+
 test "what's ticked and what's shown agree even when nothing can be saved" {
   tab = open_tab("/")
   tab.set_storage_full(true)

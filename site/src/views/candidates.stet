@@ -11,7 +11,7 @@ import ./caveats { Caveats }
 pub view Candidates() {
   live ruled_out = catalog.units.filter(unit => not fits(unit, notebook.notes))
 
-  <section id="candidates" aria-label="Candidates">
+  <section id="candidates" aria-label="Candidates" tabindex="-1">
     <header class="ruled-heading">
       <h2 id="tally" aria-live="polite">
         {wording.tally(notebook.candidates.size, catalog.units.size)}

@@ -5,7 +5,7 @@ import ../rules/notes { Choice, Surface }
 import ./hint { Hint }
 
 pub view Facets() {
-  <section id="observations" aria-label="Observations">
+  <section id="observations" aria-label="Observations" tabindex="-1">
     <header class="ruled-heading">
       <h2>"What you observe"</h2><small class="muted">"Units left by each choice"</small>
     </header>

@@ -48,12 +48,17 @@ pub view Register() {
 // On a phone the three parts are stacked, so this keeps the tally in view and each part in reach.
 view JumpBar() {
   <nav class="jump-bar" aria-label="Parts of the register">
-    <button class="ghost" on.click={Window.scroll_to("advice")}>
+    <button class="ghost" on.click={jump_to("advice")}>
       if notebook.candidates.is_empty() { <span class="danger">"Recheck"</span> } else { "Advice" }
     </button>
-    <button class="ghost" on.click={Window.scroll_to("observations")}>"Observe"</button>
-    <button class="ghost" on.click={Window.scroll_to("candidates")}>
+    <button class="ghost" on.click={jump_to("observations")}>"Observe"</button>
+    <button class="ghost" on.click={jump_to("candidates")}>
       <strong>{wording.tally(notebook.candidates.size, catalog.units.size)}</strong>
     </button>
   </nav>
+}
+
+fn jump_to(part: Str) {
+  Window.focus(part)
+  Window.scroll_to(part)
 }
