@@ -5,11 +5,19 @@ import widgets/tooltips
 import ./drawing/hatching { Hatchings }
 import ./views/register { Register }
 import ./views/sheet { SheetScreen }
+import ./views/sheet_link { restore_focus }
 
 const config = site.Config { base: "./" }
 
 view Page() {
   live opened = router.query("unit")
+  var has_seen_sheet = false
+
+  task keep_her_place {
+    restart on @opened
+
+    if @opened is not none { @has_seen_sheet = true } else if @has_seen_sheet { await restore_focus() }
+  }
 
   <Hatchings/>
   <toasts.ToastList/>

@@ -1,7 +1,6 @@
 // A section across the district, on which the units that are ruled out fade.
-import router
-import ../links
 import ../rules/unit { Unit }
+import ../views/sheet_link { open_without_link }
 import ./hatching { Hatched, PeriodKey }
 import ./section_shapes { bands, height, width }
 
@@ -18,7 +17,7 @@ pub view CrossSection(units: [Unit], candidates: [Unit]) {
           class="band"
           role="presentation"
           class.faded={not candidates.has(band.unit)}
-          on.click={router.push(links.sheet(band.unit))}
+          on.click={open_without_link(band.unit)}
         >
           <g transform="rotate(45)"><Hatched unit={band.unit} outline={band.outline()}/></g>
           <polygon points={band.target()} fill="transparent" data-tip={band.unit.name}/>

@@ -1,7 +1,6 @@
 // What to do next, given how many units still fit.
 import ../district/catalog
 import ../drawing/hatching { Swatch }
-import ../links
 import ../notebook
 import ../rules/field_tests { FieldTest, Reading }
 import ../rules/narrowing { candidates }
@@ -11,6 +10,7 @@ import ./caveats { Caveats }
 import ./hint { Hint }
 import ./nothing_fits { NothingFits }
 import ./practice { Sighting }
+import ./sheet_link { SheetLink }
 
 pub view Advice() {
   <section
@@ -34,7 +34,7 @@ view Identified(unit: Unit) {
   <Caveats unit={unit}/>
   <p>{unit.description}</p>
   <p><strong>"To confirm it: "</strong>{unit.field_mark}</p>
-  <a class="button primary" href={links.sheet(unit)}>"Open its survey sheet"</a>
+  <SheetLink unit={unit} place={:advice} class="button primary">"Open its survey sheet"</SheetLink>
 }
 
 view Undecided() {
@@ -46,7 +46,7 @@ view Undecided() {
     <p>"Look for each one's field mark, or walk to a contact and identify the unit next to it."</p>
     for unit in notebook.candidates {
       <p class="field-mark">
-        <strong><a href={links.sheet(unit)}>{unit.name}</a>": "</strong>
+        <strong><SheetLink unit={unit} place={:advice}>{unit.name}</SheetLink>": "</strong>
         {unit.field_mark}
         <Caveats unit={unit}/>
       </p>

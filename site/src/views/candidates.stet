@@ -1,12 +1,12 @@
 // The units that still fit, and why each of the others doesn't.
 import ../district/catalog
 import ../drawing/hatching { Swatch }
-import ../links
 import ../notebook
 import ../rules/narrowing { conflicts, fits }
 import ../rules/unit { Unit }
 import ../wording
 import ./caveats { Caveats }
+import ./sheet_link { SheetLink }
 
 pub view Candidates() {
   live ruled_out = catalog.units.filter(unit => not fits(unit, notebook.notes))
@@ -53,7 +53,7 @@ view Entry(unit: Unit, children: view(), ...li) {
   <li ...>
     <Swatch unit={unit}/>
     <div>
-      <a class="unit-name" href={links.sheet(unit)}>{unit.name}</a>
+      <SheetLink unit={unit} place={:list} class="unit-name">{unit.name}</SheetLink>
       children()
     </div>
     <span class="code">{unit.code}</span>

@@ -1,10 +1,10 @@
 // The advice when no unit fits: which observations to look at again.
 import ../drawing/hatching { Swatch }
-import ../links
 import ../notebook
 import ../rules/field_tests { method }
 import ../rules/recheck { Recheck }
 import ../wording
+import ./sheet_link { SheetLink }
 
 pub view NothingFits() {
   <p class="eyebrow">"Nothing fits"</p>
@@ -26,7 +26,7 @@ view Suspect(recheck: Recheck) {
         <li>
           <Swatch unit={unit}/>
           <div>
-            <strong><a href={links.sheet(unit)}>{unit.name}</a></strong>
+            <strong><SheetLink unit={unit} place={:advice}>{unit.name}</SheetLink></strong>
             for reading in recheck.readings {
               <small>{wording.recorded(unit, reading.test)}</small>
             }

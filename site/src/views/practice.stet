@@ -1,10 +1,10 @@
 // An outcrop to identify, for anyone who has none to hand.
 import widgets/tabs
 import ../district/sightings { setting, sighting }
-import ../links
 import ../notebook
 import ../rules/field_tests { FieldTest }
 import ../rules/outcrop { Outcrop }
+import ./sheet_link { SheetLink }
 
 pub fn visit_new_outcrop() { notebook.go_to_outcrop(u32(Random.below(1_000_000))) }
 
@@ -50,7 +50,7 @@ pub view Sighting(outcrop: Outcrop, test: FieldTest) {
 view Answer(outcrop: Outcrop) {
   <div class="answer" role="status">
     <p>
-      "It's the " <a href={links.sheet(outcrop.unit)}>{outcrop.unit.name}</a> ". "
+      "It's the " <SheetLink unit={outcrop.unit} place={:answer}>{outcrop.unit.name}</SheetLink> ". "
       if notebook.candidates == [outcrop.unit] {
         "Your notes single it out."
       } else if notebook.candidates.has(outcrop.unit) {
