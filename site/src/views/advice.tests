@@ -82,6 +82,7 @@ test "missing the Knoll Limestone's fossils doesn't name another unit" {
   tab = open_tab("/")
   observe(tab, [:blocky, :thin_beds, :barren])
   expect shown(tab) == ["Cc", "Sw", "Sk"]
+  expect tab.texts(css(".candidate:has(.caveat) .code")) == ["Cc", "Sk"]
   expect heading(tab) == "Note the fresh color"
   expect tab.is_visible("Whatever you find, at most 2 of the 3 will remain.")
 }
