@@ -44,11 +44,15 @@ The owner has settled these, beyond what SPEC.md says.
 
 These are proved for any catalog and any observations, about the functions in site/src/rules.
 
-- **What's ruled out.** A unit is a candidate exactly when no observation disagrees with its record. A
-  test with no record never eliminates it, a variable unit matches every value in its range, and color
-  eliminates nothing on a weathered surface. Each candidate is listed once, in the order of the column.
-- **The true unit isn't lost.** A candidate stays one after any reading that it can give, after a
-  reading is withdrawn, and after the surface is marked as weathered.
+- **What's ruled out.** A unit is a candidate exactly when no observation but None found disagrees with its
+  record. A test with no record never eliminates it, a variable unit matches every value in its range, and
+  color eliminates nothing on a weathered surface. Each candidate is listed once, in the order of the column.
+- **None found** leaves exactly the units that leaving fossils untried does. It's never a reason against
+  a unit, or something to recheck.
+- **The true unit isn't lost.** A candidate stays one after any reading that it can give, after None
+  found, after a reading is withdrawn, and after the surface is marked as weathered.
+- **Doubts.** A candidate has just the doubts described above, each once, and a unit that's ruled out has
+  none. If a candidate has none, all that you noted is in its record, apart from a weathered color.
 - **Counts.** The count for each choice in the facets is the number of candidates that choosing it gives.
 - **Observations stay put.** A choice changes its own test's reading, or the surface, and nothing else,
   whether or not anything fits. Withdrawing readings removes just those. No test has two readings.
@@ -77,15 +81,17 @@ Where the proofs stop:
 
 These are only tested:
 
-- All that the page draws. The register's rows, counts, reasons, suggestion and rechecks are compared with
-  a plain model, site/src/model.tests, for generated observations, surfaces and kits. So are every sheet's
-  lookalike and decisive tests. The rest, such as a sheet's verdict on your outcrop, has worked examples.
+- All that the page draws. The register's rows, counts, reasons, warnings, suggestion and rechecks are
+  compared with a plain model, site/src/model.tests, for generated observations, surfaces and kits. So are
+  every sheet's lookalike and decisive tests. The rest, such as a sheet's verdict, has worked examples.
+- That the list, the advice and the sheet give the same doubts. One view draws them in all three.
 - That pressing a choice or a Withdraw button shows as many rows as it said.
 - How ties are broken between tests, and between lookalikes.
 - That the catalog is well formed, that a test other than color parts any two of its units, and that
-  with a full kit every path through the advice ends at one unit, if each result fits some candidate.
+  with a full kit every path through the advice ends at one unit, if each result keeps some candidate
+  and none is None found. After that result, all but at most one are units whose fossils may have been missed.
 - That practice never changes your own observations, and that its answer corrects just what you got wrong.
-- That you come back from a sheet to the register as you left it.
+- That you come back from a sheet to the register as you left it, and where the focus goes.
 - Saving, Undo, two tabs at once, fitting a narrow window, and the layout of a printed sheet.
 
 The page has been tried only in Chromium.
@@ -96,6 +102,8 @@ The page has been tried only in Chromium.
   against the counts. A tie goes to the one that leaves fewer on average.
 - A choice that leaves no units can still be made, since it may be what you saw.
 - Lacking a tool only stops its test from being suggested. You can still record a result for it.
+- If you go on from one sheet to another, Back returns the focus to the link by which you left the register.
+  It goes to the advice if you came by the cross-section or by an address, or reloaded the sheet.
 - A tie between lookalikes goes to one that could pass in color and grain.
 
 ## The code
