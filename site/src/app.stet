@@ -16,7 +16,11 @@ view Page() {
   task keep_her_place {
     restart on @opened
 
-    if @opened is not none { @has_seen_sheet = true } else if @has_seen_sheet { await restore_focus() }
+    if @opened is not none {
+      @has_seen_sheet = true
+    } else if @has_seen_sheet {
+      await restore_focus()
+    }
   }
 
   <Hatchings/>

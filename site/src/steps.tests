@@ -12,7 +12,8 @@ pub fn observe(tab: BrowserTab, readings: [Reading]) {
 
 pub fn shown(tab: BrowserTab) -> List<Text> { tab.texts(css(".candidate .code")) }
 
-// Follows each link in the advice and comes back, and gives the heading of the sheet that it opened.
+// Follows each link in the advice and comes back, and gives the heading of the sheet that it
+// opened.
 pub fn sheets_linked_from_advice(tab: BrowserTab) -> List<Text> {
   var headings = List<Text>()
   for name in tab.texts(css("#advice a")) {

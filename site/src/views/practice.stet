@@ -50,7 +50,8 @@ pub view Sighting(outcrop: Outcrop, test: FieldTest) {
 view Answer(outcrop: Outcrop) {
   <div class="answer" role="status">
     <p>
-      "It's the " <SheetLink unit={outcrop.unit} place={:answer}>{outcrop.unit.name}</SheetLink> ". "
+      "It's the "
+      <SheetLink unit={outcrop.unit} place={:answer}>{outcrop.unit.name}</SheetLink> ". "
       if notebook.candidates == [outcrop.unit] {
         "Your notes single it out."
       } else if notebook.candidates.has(outcrop.unit) {
