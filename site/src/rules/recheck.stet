@@ -19,7 +19,12 @@ pub fn near_misses(units: [Unit], notes: Notes) -> List<Unit> {
 
   nearest = units.min_by(unit => conflicts(unit, notes).size) else return []
   fewest = conflicts(nearest, notes).size
+  prove every unit in units {
+    is_near_miss(units, notes, unit) == (fewest > 0 and conflicts(unit, notes).size == fewest)
+  }
+
   if fewest == 0 { return [] }
+  prove every unit in units { not fits(unit, notes) }
   units.filter(unit => conflicts(unit, notes).size == fewest)
 }
 
