@@ -32,13 +32,43 @@ The owner has settled these, beyond what SPEC.md says.
   by the records as written.
 - **A doubtful fit says so.** A candidate's fit is in doubt when it has no record for a test that you
   noted, or when you noted None found and its fossil record lacks that. The list, the advice under "One unit
-  fits" and "No test left", and "Your outcrop" on its sheet each name all such tests, and the fossils to
+  fits" and "No test left", and the verdict on its sheet each name all such tests, and the fossils to
   look for. It still counts as a candidate. A unit with no doubt gets no warning, nor does one that's ruled out.
 - **A test that can split only through a gap** in a record is suggested, as one that "may" help.
 - **A missing tool skips its whole test,** even the readings that could be made without it.
 - **Each unit named under "No test left" or "Recheck"** is a link to its sheet.
 - **The keyboard keeps its place.** After Back from a sheet, the focus is on the link that opened it, or on
   the advice if there's no such link now. A button of the phone's jump bar moves the focus to the part it shows.
+- **Each outcrop is a station** on a traverse, with its own observations, surface and optional label. What an
+  earlier version saved becomes station 1. The register and the sheets speak of the open station, by number.
+  The traverse and its open station are saved and shared by tabs, and the page says if it can't save or read them.
+  - *Next station* adds an empty one at the end, numbered one more than the last, and opens it. With 100
+    stations it refuses, and says why.
+  - *Remove station* removes the open one, unless it's alone. Other numbers stay, and the following station's
+    position becomes Not known.
+  - *Start over* clears the open station's observations, surface and position, and keeps its label.
+    *New traverse* leaves just an empty station 1. These and removal can be undone.
+  - Practice has no stations or position, and changes none.
+- **A position** says how a station lies against the one before, so the first has none. It's Not known, Same unit,
+  Directly above or below, or Somewhere above or below, which include the same unit. A unit rests directly only on
+  the next one down the column, or on any below it if its base is an unconformity. Faults aren't allowed for.
+- **A position narrows both of its stations.** At each, it keeps the units that it allows beside at least one
+  candidate which the other would have if this position were Not known. If the other would have none, it rules
+  out nothing here. The list, counts, cross-section, suggested test and sheet's verdict all go by what's left.
+  - A station's position and the following station's each count as one observation, named by its station, among
+    the reasons against a unit and under "Recheck". Neither is suggested as a test, or gives a doubt.
+  - When one unit fits but the station's own observations would leave more, the advice, sheet and log say
+    "by position". "No test left" says that you can note the next outcrop as a station.
+- **The log** is a printable page that lists each station's number, label, position, surface, observations and
+  result. A row opens its station.
+
+These must always hold along a traverse.
+
+- If every station can be given a unit that fits its observations, with all positions holding, a station's
+  candidates are exactly the units that it has in some such assignment. If not, nothing fits at some station.
+- Nothing noted or withdrawn at one station changes another's readings or surface, and a position is only ever
+  applied between the two stations that you noted it between.
+- The count beside each choice and Withdraw button, positions included, equals what pressing it shows.
 
 ## What's proved and what's tested
 
