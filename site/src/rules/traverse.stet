@@ -1,0 +1,158 @@
+// The outcrops that she has visited, in order. A change names its station by number, since another
+// tab may have opened or removed one meanwhile, and does nothing if that station has gone.
+import json { Json }
+import ./field_tests { Reading }
+import ./notes { Choice, Notes }
+import ./position { Position }
+
+pub const max_stations = 100
+
+pub data Station {
+  key number: Int,
+  label: Text = "",
+  notes: Notes,
+  position: Position = :unknown,  // This is against the station before.
+}
+
+pub type Traverse { pub readonly stations: List<Station>, pub readonly open_index: Int }
+  claim 0 <= @open_index < @stations.size <= max_stations
+  claim @stations[0].number >= 1 and @stations[0].position == :unknown
+  // allow(slow-guard): a list of over 100 has been refused by now.
+  claim every later in 0..@stations.size {
+    every earlier in 0..later { @stations[earlier].number < @stations[later].number }
+  }
+
+pub Traverse is Json
+
+pub fn Traverse.new(notes: Notes) -> Traverse {
+  claim result.stations == [Station { number: 1, notes }]
+
+  Traverse { stations: [Station { number: 1, notes }], open_index: 0 }
+}
+
+pub fn Traverse.open_station(self) -> read Station { @stations[@open_index] }
+
+fn Traverse.index_of(self, number: Int) -> Int? {
+  @stations.find_where(station => station.number == number)
+}
+
+pub fn Traverse.open(edit self, number: Int) {
+  claim @stations == old @stations
+  claim every i, station in @stations { station.number != number or @open_index == i }
+
+  @open_index = @index_of(number) else return
+}
+
+// Returns false if the traverse is full.
+pub fn Traverse.add_station(edit self) -> Bool {
+  spec before = old @stations
+  claim result == (before.size < 100)
+  claim if not result { self == old self }
+  claim if result {
+    @stations == before + [Station { number: @open_station().number, notes: Notes() }]
+      and @open_station().number == before[before.size - 1].number + 1
+  }
+
+  if @stations.size == max_stations { return false }
+  @stations.push(Station { number: @stations[@stations.size - 1].number + 1, notes: Notes() })
+  @open_index = @stations.size - 1
+  true
+}
+
+// Opens the station before the one that's removed, or else the first.
+pub fn Traverse.remove(edit self, number: Int) {
+  spec before = old @stations
+  claim if before.size == 1 or before.all(station => station.number != number) { self == old self }
+  claim every gone, removed in before {
+    if removed.number == number and before.size > 1 {
+      @stations.size == before.size - 1 and every i, station in @stations {
+        station
+          == if i == gone {
+            Station { ..before[i + 1], position: :unknown }
+          } else {
+            before[if i < gone { i } else { i + 1 }]
+          }
+      }
+    }
+  }
+
+  // The harm would be for a position to come to lie against a station that it wasn't noted against.
+  claim every i in 1..@stations.size {
+    @stations[i].position == :unknown or any was in 1..before.size {
+      before[was] == @stations[i] and before[was - 1].number == @stations[i - 1].number
+    }
+  }
+
+  at = @index_of(number) else return
+  if @stations.size == 1 { return }
+  _ = @stations.remove(at)
+  if at < @stations.size { @stations[at].position = :unknown }
+  @open_index = max(at - 1, 0)
+}
+
+pub fn Traverse.choose(edit self, number: Int, choice: Choice) {
+  claim changes_only(old self, self, number, it => Station { ..it, notes: it.notes.after(choice) })
+
+  at = @index_of(number) else return
+  @stations[at].notes = @stations[at].notes.after(choice)
+}
+
+pub fn Traverse.withdraw(edit self, number: Int, readings: [Reading]) {
+  claim changes_only(old self, self, number, it => Station {
+    ..it,
+    notes: it.notes.without(readings),
+  })
+
+  at = @index_of(number) else return
+  @stations[at].notes = @stations[at].notes.without(readings)
+}
+
+// This does nothing unless `against` is still the number of the station before.
+pub fn Traverse.set_position(edit self, number: Int, against: Int, position: Position) {
+  spec before = old @stations
+  spec are_neighbors = any i in 1..before.size {
+    before[i].number == number and before[i - 1].number == against
+  }
+
+  claim if are_neighbors {
+    changes_only(old self, self, number, it => Station { ..it, position })
+  } else {
+    self == old self
+  }
+
+  at = @index_of(number) else return
+  if at > 0 and @stations[at - 1].number == against { @stations[at].position = position }
+}
+
+pub fn Traverse.set_label(edit self, number: Int, label: Text) {
+  claim changes_only(old self, self, number, it => Station { ..it, label })
+
+  at = @index_of(number) else return
+  @stations[at].label = label
+}
+
+pub fn Traverse.start_over(edit self, number: Int) {
+  claim changes_only(old self, self, number, it => Station {
+    number,
+    label: it.label,
+    notes: Notes(),
+  })
+
+  at = @index_of(number) else return
+  @stations[at].notes = Notes()
+  @stations[at].position = :unknown
+}
+
+// The station with that number has had the change, and all else is as it was.
+spec fn changes_only(
+  before: Traverse,
+  after: Traverse,
+  number: Int,
+  change: fn(Station) -> Station,
+) -> Bool {
+  after.open_index == before.open_index
+    and after.stations.size == before.stations.size
+    and every i, station in before.stations {
+      after.stations[i] == if station.number == number { change(station) } else { station }
+    }
+}
