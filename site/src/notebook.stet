@@ -1,4 +1,4 @@
-// The student's observations and kit, which the browser keeps between visits.
+// The student's traverse and kit, which the browser keeps between visits.
 import storage
 import widgets/toasts
 import ./district/catalog
@@ -7,14 +7,31 @@ import ./rules/narrowing
 import ./rules/notes { Choice, Notes }
 import ./rules/outcrop { invent }
 import ./rules/recheck
+import ./rules/traverse { Traverse, max_stations }
+
+live saved_traverse =
+  storage.slot<Traverse?>("traverse", none, on.outside_change: offer_undo.stop())
+
+// The page saved just this before it had stations. It's station 1 until a traverse is saved.
+live lone_notes = storage.slot("notes", Notes())
 
 // Practice has notes of its own, so that it can't write over what she saw in the field.
-live own_notes = storage.slot("notes", Notes(), on.outside_change: offer_undo.stop())
 live practice_notes = storage.slot("practice-notes", Notes(), on.outside_change: offer_undo.stop())
 live saved_kit = storage.slot<List<Tool>>("kit", Tool.all)
 live saved_seed = storage.slot<u32?>("practice", none, on.outside_change: offer_undo.stop())
 
-pub live notes = if @practice_seed is none { @own_notes.value } else { @practice_notes.value }
+pub live traverse = @saved_traverse.value
+  else Traverse(if @saved_traverse.is_unreadable { Notes() } else { @lone_notes.value })
+
+pub live is_unreadable =
+  @saved_traverse.is_unreadable or (@saved_traverse.value is none and @lone_notes.is_unreadable)
+
+pub live is_unsaved = @saved_traverse.has_failed
+live open_number = @traverse.open_station().number
+
+// The station that the register speaks of. In practice there's none.
+pub live station = if @practice_seed is none { some(@traverse.open_station()) } else { none }
+pub live notes = @station?.notes else @practice_notes.value
 pub live kit = @saved_kit.value
 pub live practice_seed = @saved_seed.value
 pub live practice = @practice_seed.map(seed => invent(catalog.units, seed))
@@ -23,18 +40,57 @@ pub live rechecks = recheck.rechecks(catalog.units, @notes)
 
 pub fn choose(choice: Choice) {
   offer_undo.stop()  // Undo would now erase this choice.
-  change_notes(it => it = it.after(choice))
+  if @station?.number is some(number) {
+    change_traverse(it => it.choose(number, choice))
+  } else {
+    @practice_notes.change(it => it = it.after(choice))
+  }
 }
 
 pub fn withdraw(readings: [Reading]) {
   offer_undo.stop()
-  change_notes(it => it = it.without(readings))
+  if @station?.number is some(number) {
+    change_traverse(it => it.withdraw(number, readings))
+  } else {
+    @practice_notes.change(it => it = it.without(readings))
+  }
 }
 
+pub fn set_label(label: Text) {
+  offer_undo.stop()
+  number = @open_number
+  change_traverse(it => it.set_label(number, label))
+}
+
+pub fn open_station(number: Int) { change_traverse(it => it.open(number)) }
+
+pub fn add_station() {
+  if change_traverse(it => it.add_station()) {
+    offer_undo.stop()
+  } else {
+    toasts.show(
+      "A traverse holds at most {max_stations} stations. Remove one, or begin a new traverse.",
+      kind: :warning,
+    )
+  }
+}
+
+pub fn remove_station() {
+  number = @open_number
+  clear("Station {number} removed", it => it.remove(number))
+}
+
+pub fn new_traverse() { clear("Traverse cleared", it => it = Traverse(Notes())) }
+
 pub fn start_over() {
-  if @notes == Notes() { return }
-  offer_undo(copy @notes, @practice_seed)
-  change_notes(it => it = Notes())
+  if @practice_seed is some(seed) {
+    if @notes == Notes() { return }
+    offer_undo("Practice observations cleared", :practice(seed, copy @notes))
+    @practice_notes.set(Notes())
+  } else {
+    number = @open_number
+    clear("Observations cleared", it => it.start_over(number))
+  }
 }
 
 // Goes to the practice outcrop with that seed, or with none back to her own.
@@ -43,19 +99,43 @@ pub fn go_to_outcrop(seed: u32?) {
   @saved_seed.set(seed)
 }
 
-action offer_undo(cleared: Notes, seed: u32?) {
+// A press that clears nothing leaves any earlier offer of Undo standing.
+fn clear(notice: Text, change: pure fn(edit Traverse)) {
+  before = change_traverse(it => {
+    was = copy it
+    change(edit it)
+    was
+  })
+
+  if @traverse != before { offer_undo(notice, :own(before)) }
+}
+
+type Cleared = own(Traverse) | practice(seed: u32, notes: Notes)
+
+action offer_undo(notice: Text, cleared: Cleared) {
   restart if running
 
-  notice = if seed is none { "Observations cleared" } else { "Practice observations cleared" }
-  if await toasts.show_with_button(notice, "Undo") {
-    @saved_seed.set(seed)
-    change_notes(it => it = copy cleared)
+  if not await toasts.show_with_button(notice, "Undo") { return }
+  match cleared {
+    :own(before) => {
+      @saved_seed.set(none)
+      @saved_traverse.set(copy before)
+    }
+    :practice(seed, before) => {
+      @saved_seed.set(seed)
+      @practice_notes.set(before)
+    }
   }
 }
 
-// Changes the notes of the outcrop that she's at.
-fn change_notes(change: pure fn(edit Notes)) {
-  if @practice_seed is none { @own_notes.change(change) } else { @practice_notes.change(change) }
+fn change_traverse<R: Owned>(change: pure fn(edit Traverse) -> R) -> R {
+  shown = copy @traverse
+  @saved_traverse.change(saved => {
+    var newest = saved.take() else shown
+    outcome = change(edit newest)
+    saved = newest
+    outcome
+  })
 }
 
 pub fn count_after(choice: Choice) -> Size { narrowing.count_after(catalog.units, @notes, choice) }

@@ -28,3 +28,5 @@ pub fn sheets_linked_from_advice(tab: BrowserTab) -> List<Text> {
 pub fn ticked(tab: BrowserTab) -> List<Text> {
   tab.texts(css(".option:not(.untried) input:checked + .name"))
 }
+
+pub fn open_station(tab: BrowserTab, number: Int) { tab.type("Open station", "{number}") }

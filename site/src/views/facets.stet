@@ -7,7 +7,11 @@ import ./hint { Hint }
 pub view Facets() {
   <section id="observations" aria-label="Observations" tabindex="-1">
     <header class="ruled-heading">
-      <h2>"What you observe"</h2><small class="muted">"Units left by each choice"</small>
+      <h2>
+        "What you observe"
+        if notebook.station is some(station) { " at station {station.number}" }
+      </h2>
+      <small class="muted">"Units left by each choice"</small>
     </header>
     <div class="facets">
       <fieldset id="facet-surface" class="surface">

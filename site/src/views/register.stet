@@ -9,6 +9,7 @@ import ./facets { Facets }
 import ./kit { Kit }
 import ./noted { NotedSoFar }
 import ./practice { Practice, visit_new_outcrop }
+import ./stations { Stations }
 
 pub view Register() {
   <main class="register">
@@ -29,6 +30,7 @@ pub view Register() {
       </button>
     </header>
     <CrossSection units={catalog.units} candidates={notebook.candidates}/>
+    if notebook.station is some(station) { <Stations open={station}/> }
     if notebook.practice is some(outcrop) {
       <Practice key={notebook.practice_seed} outcrop={outcrop}/>
     }

@@ -31,6 +31,8 @@ pub view SheetScreen(code: Str) {
 }
 
 view Sheet(unit: Unit) {
+  live outcrop = notebook.station.map(station => "Station {station.number}") else "Your outcrop"
+
   <title>"{unit.name} · Outcrop Identification Register"</title>
   <article>
     <header>
@@ -44,7 +46,7 @@ view Sheet(unit: Unit) {
       <Fact term="Age">{unit.period.label}</Fact>
       <Fact term="Thickness">"{unit.meters} m"</Fact>
       <Fact term="Type locality">{unit.locality}</Fact>
-      <Fact term="Your outcrop"><Verdict unit={unit}/></Fact>
+      <Fact term={@outcrop}><Verdict unit={unit}/></Fact>
     </dl>
     <div class="body">
       <section>

@@ -1,0 +1,69 @@
+// The controls that open, label, add and remove the stations of her traverse.
+import ../notebook
+import ../rules/traverse { Station }
+
+pub view Stations(open: Station) {
+  <section id="stations" aria-label="Stations">
+    <h2>"Station {open.number}"</h2>
+    <label>
+      "Open"
+      <select
+        id="open-station"
+        aria-label="Open station"
+        value={open.number}
+        on.change={notebook.open_station(value)}
+      >
+        for station in notebook.traverse.stations {
+          <option value="{station.number}">{name_of(station)}</option>
+        }
+      </select>
+    </label>
+    <label class="naming">
+      "Label"
+      <input
+        key={open.number}
+        placeholder="Optional"
+        value={open.label}
+        on.input={notebook.set_label(value)}
+      />
+    </label>
+    <div class="row">
+      <button class="small" on.click={notebook.add_station()}>"Next station"</button>
+
+      // Each station has its own button, so that a double click can't remove two.
+      <button
+        key={open.number}
+        class="small"
+        disabled={notebook.traverse.stations.size == 1}
+        on.click={
+          notebook.remove_station()
+          Window.focus("open-station")
+        }
+      >
+        "Remove station"
+      </button>
+      <button class="small" on.click={notebook.new_traverse()}>"New traverse"</button>
+    </div>
+  </section>
+  <StorageTrouble/>
+}
+
+fn name_of(station: Station) -> Text {
+  if station.label.is_blank() {
+    "Station {station.number}"
+  } else {
+    "Station {station.number} · {station.label}"
+  }
+}
+
+pub view StorageTrouble() {
+  if notebook.is_unsaved {
+    <p class="alert danger" role="alert">
+      "The traverse couldn't be saved in this browser. Your latest changes will be lost if you close or reload the page."
+    </p>
+  } else if notebook.is_unreadable {
+    <p class="alert danger" role="alert">
+      "The traverse that was saved in this browser can't be read, so this is a new one."
+    </p>
+  }
+}

@@ -1,0 +1,124 @@
+import test_tabs { BrowserTab, css, open_blank_tab, open_tab }
+import ../steps { observe, open_station, pick, ticked }
+
+with test_tabs
+
+fn heading(tab: BrowserTab) -> Text { tab.texts(css("#stations h2")).join("") }
+
+fn listed(tab: BrowserTab) -> List<Text> { tab.texts(css("#stations option")) }
+
+fn trouble(tab: BrowserTab) -> Text { tab.texts(css(".register .alert")).join("") }
+
+test "each station has its own observations, surface and label, and is named by its number" {
+  tab = open_tab("/")
+  observe(tab, [:gray])
+  pick(tab, "surface", "Weathered")
+  tab.type("Label", "Below the weir")
+  tab.click("Next station")
+  expect heading(tab) == "Station 2" and tab.is_visible("What you observe at station 2")
+  expect ticked(tab) == ["Fresh"] and tab.value("Label") == ""
+  observe(tab, [:pebbly])
+  tab.click(css(".candidate:first-child a"))
+  expect tab.texts(css("dl > :last-child dt")) == ["Station 2"]
+  tab.back()
+  expect listed(tab) == ["Station 1 · Below the weir", "Station 2"]
+  open_station(tab, 1)
+  expect ticked(tab) == ["Weathered", "Gray"] and tab.value("Label") == "Below the weir"
+  tab.click("Next station")
+  expect heading(tab) == "Station 3"
+}
+
+test "a station is removed unless it's alone, and a double click removes just one" {
+  tab = open_tab("/")
+  expect tab.is_disabled("Remove station")
+  for _ in 0..3 { tab.click("Next station") }
+  open_station(tab, 3)
+  observe(tab, [:red])
+  tab.double_click("Remove station")
+  expect listed(tab) == ["Station 1", "Station 2", "Station 4"] and heading(tab) == "Station 2"
+  tab.click("Undo")
+  expect listed(tab).size == 4 and heading(tab) == "Station 3" and ticked(tab) == ["Fresh", "Red"]
+}
+
+test "the keyboard adds, opens and removes stations, and keeps its place" {
+  tab = open_tab("/")
+  tab.press_in("Next station", "enter")
+  tab.press("enter")
+  tab.press("tab")
+  tab.press("enter")
+  expect listed(tab) == ["Station 1", "Station 2"] and tab.is_focused("Open station")
+  tab.press("up")
+  expect heading(tab) == "Station 1" and tab.is_focused("Open station")
+}
+
+test "Start over clears just the open station, and keeps its label" {
+  tab = open_tab("/")
+  observe(tab, [:gray])
+  tab.click("Next station")
+  tab.type("Label", "Ford")
+  observe(tab, [:red])
+  tab.click("Start over")
+  expect ticked(tab) == ["Fresh"] and tab.value("Label") == "Ford"
+  open_station(tab, 1)
+  expect ticked(tab) == ["Fresh", "Gray"]
+
+  // Undo goes back to the station that was cleared, and not to the one that's open.
+  tab.click("Undo")
+  expect heading(tab) == "Station 2" and ticked(tab) == ["Fresh", "Red"]
+  open_station(tab, 1)
+  expect ticked(tab) == ["Fresh", "Gray"]
+}
+
+test "New traverse can be undone, even after a second press" {
+  tab = open_tab("/")
+  tab.type("Label", "Ford")
+  tab.click("Next station")
+  for _ in 0..2 { tab.click("New traverse") }
+  expect listed(tab) == ["Station 1"] and tab.value("Label") == ""
+  tab.click("Undo")
+  expect listed(tab) == ["Station 1 · Ford", "Station 2"] and heading(tab) == "Station 2"
+}
+
+test "Undo goes away once it would erase a new station or label, from this tab or another" {
+  tabs = [open_tab("/"), open_tab("/")]
+  tabs[0].click("Next station")
+  tabs[0].click(each("Remove station", "New traverse"))
+  expect tabs[0].is_visible("Undo")
+  writer = tabs[each(0, 1)]
+  if each(false, true) { writer.click("Next station") } else { writer.type("Label", "Ford") }
+  expect not tabs[0].is_visible("Undo")
+}
+
+test "two tabs share the traverse and its open station" {
+  (first, second) = (open_tab("/"), open_tab("/"))
+  first.click("Next station")
+  observe(second, [:red])
+  expect heading(second) == "Station 2" and ticked(first) == ["Fresh", "Red"]
+  open_station(second, 1)
+  expect heading(first) == "Station 1" and ticked(first) == ["Fresh"]
+}
+
+test "the page says so for as long as the traverse can't be saved, and goes on working" {
+  tab = open_tab("/")
+  tab.set_storage_full(true)
+  observe(tab, [:gray])
+  tab.click("Next station")
+  expect trouble(tab).starts_with("The traverse couldn't be saved") and heading(tab) == "Station 2"
+  tab.set_storage_full(false)
+  open_station(tab, 1)
+  expect trouble(tab) == ""
+  tab.reload()
+  expect listed(tab).size == 2 and ticked(tab) == ["Fresh", "Gray"]
+}
+
+test "the page says so if what's saved can't be read, and doesn't pass off older notes as hers" {
+  tab = open_blank_tab()
+  tab.store(:local, "notes", `{"readings":["gray"],"surface":"fresh"}`)
+  (key, kept_as) = each(("traverse", "traverse.unread"), ("notes", "notes"))
+  tab.store(:local, key, `{"stations":[`)
+  tab.visit("/")
+  expect trouble(tab).contains("can't be read") and ticked(tab) == ["Fresh"]
+  observe(tab, [:red])
+  expect trouble(tab) == "" and ticked(tab) == ["Fresh", "Red"]
+  expect tab.stored(:local, kept_as) == `{"stations":[`
+}
