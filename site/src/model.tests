@@ -3,6 +3,7 @@
 import ./district/catalog
 import ./rules/field_tests { FieldTest, Reading, Tool }
 import ./rules/notes { Surface }
+import ./rules/position { Position }
 import ./rules/profile { Record }
 import ./rules/unit { Unit }
 
@@ -121,4 +122,44 @@ pub fn lookalike_of(unit: Unit) -> Unit {
   })
 
   ranked[0]
+}
+
+pub data Stop { notes: Model = Model {}, position: Position = :unknown }
+
+fn depth(unit: Unit) -> Int {
+  catalog.units.find_where(listed => listed.code == unit.code) else panic("no such unit")
+}
+
+pub fn can_lie(unit: Unit, position: Position, earlier: Unit) -> Bool {
+  rise = depth(earlier) - depth(unit)
+  match position {
+    :unknown => true
+    :same => rise == 0
+    :directly_above => rise == 1 or (rise > 1 and unit.base == :unconformity)
+    :directly_below => rise == -1 or (rise < -1 and earlier.base == :unconformity)
+    :somewhere_above => rise >= 0
+    :somewhere_below => rise <= 0
+  }
+}
+
+pub fn placing(stops: [Stop], at: Int, position: Position) -> List<Stop> {
+  var changed: List<Stop> = stops
+  changed[at].position = position
+  changed
+}
+
+// What the position of stop `owner` keeps at stop `at`, which is that one or the one before.
+pub fn kept_by(stops: [Stop], owner: Int, at: Int) -> List<Unit> {
+  position = stops.get(owner)?.position else Position.unknown
+  if position == :unknown { return catalog.units }
+  others = left_at(placing(stops, owner, :unknown), if at == owner { at - 1 } else { owner })
+  if others.is_empty() { return catalog.units }
+  catalog.units.filter(unit => others.any(other => {
+    if at == owner { can_lie(unit, position, other) } else { can_lie(other, position, unit) }
+  }))
+}
+
+pub fn left_at(stops: [Stop], at: Int) -> List<Unit> {
+  (by_own, by_next) = (kept_by(stops, at, at), kept_by(stops, at + 1, at))
+  stops[at].notes.left().filter(unit => by_own.has(unit) and by_next.has(unit))
 }
