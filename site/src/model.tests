@@ -7,7 +7,10 @@ import ./rules/position { Position }
 import ./rules/profile { Record }
 import ./rules/unit { Unit }
 
-pub data Model { readings: List<Reading> = [], surface: Surface = :fresh }
+// The position of the stop with index `owner`, and the units that it keeps at this outcrop.
+pub data Bound { owner: Int, position: Position, kept: List<Unit> }
+
+pub data Model { readings: List<Reading> = [], surface: Surface = :fresh, bounds: List<Bound> = [] }
 
 pub fn record_of(unit: Unit, test: FieldTest) -> Record {
   match test {
@@ -51,7 +54,11 @@ pub fn Model.against(self, unit: Unit) -> List<FieldTest> {
   telling.filter(reading => not can_give(unit, reading)).map(reading => reading.test)
 }
 
-pub fn Model.left(self) -> List<Unit> { catalog.units.filter(unit => @against(unit).is_empty()) }
+pub fn Model.barring(self, unit: Unit) -> List<Bound> { @bounds.filter(bound => not bound.kept.has(unit)) }
+
+pub fn Model.left(self) -> List<Unit> {
+  catalog.units.filter(unit => @against(unit).is_empty() and @barring(unit).is_empty())
+}
 
 // Why a candidate's fit is in doubt, in the page's words.
 pub fn Model.caveats(self, unit: Unit) -> List<Text> {
@@ -100,13 +107,22 @@ pub fn Model.suggestion(self, kit: [Tool]) -> FieldTest? {
   best
 }
 
-// The smallest sets of tests that would let a unit fit, found by forgetting every set in turn.
-pub fn Model.doubts(self) -> List<List<FieldTest>> {
+pub data Mistakes { tests: List<FieldTest> = [], owners: List<Int> = [] }
+
+pub fn Model.mending(self, mistakes: Mistakes) -> Model {
+  bounds = @bounds.filter(bound => not mistakes.owners.has(bound.owner))
+  Model { ..@forgetting(mistakes.tests), bounds }
+}
+
+// The fewest observations to forget for a unit to fit, found by forgetting every set in turn.
+pub fn Model.doubts(self) -> List<Mistakes> {
   if not @left().is_empty() { return [] }
-  var sets: List<List<FieldTest>> = [[]]
-  for reading in @readings { sets += sets.map(set => set + [reading.test]) }
-  enough = sets.filter(set => not @forgetting(set).left().is_empty())
-  enough.filter(set => enough.all(other => set.size <= other.size))
+  var sets: List<Mistakes> = [Mistakes {}]
+  for reading in @readings { sets += sets.map(set => Mistakes { ..set, tests: set.tests + [reading.test] }) }
+  for bound in @bounds { sets += sets.map(set => Mistakes { ..set, owners: set.owners + [bound.owner] }) }
+  enough = sets.filter(set => not @mending(set).left().is_empty())
+  fewest = enough.map(set => set.tests.size + set.owners.size).min()
+  enough.filter(set => set.tests.size + set.owners.size == fewest)
 }
 
 pub fn tests_that_part(a: Unit, b: Unit) -> List<FieldTest> {
@@ -149,17 +165,22 @@ pub fn placing(stops: [Stop], at: Int, position: Position) -> List<Stop> {
 }
 
 // What the position of stop `owner` keeps at stop `at`, which is that one or the one before.
-pub fn kept_by(stops: [Stop], owner: Int, at: Int) -> List<Unit> {
-  position = stops.get(owner)?.position else Position.unknown
-  if position == :unknown { return catalog.units }
-  others = left_at(placing(stops, owner, :unknown), if at == owner { at - 1 } else { owner })
+fn kept_by(stops: [Stop], owner: Int, at: Int) -> List<Unit> {
+  position = stops[owner].position
+  others = model_at(placing(stops, owner, :unknown), if at == owner { at - 1 } else { owner }).left()
   if others.is_empty() { return catalog.units }
   catalog.units.filter(unit => others.any(other => {
     if at == owner { can_lie(unit, position, other) } else { can_lie(other, position, unit) }
   }))
 }
 
-pub fn left_at(stops: [Stop], at: Int) -> List<Unit> {
-  (by_own, by_next) = (kept_by(stops, at, at), kept_by(stops, at + 1, at))
-  stops[at].notes.left().filter(unit => by_own.has(unit) and by_next.has(unit))
+pub fn model_at(stops: [Stop], at: Int) -> Model {
+  var model = stops[at].notes
+  for owner, stop in stops {
+    if (owner == at or owner == at + 1) and stop.position != :unknown {
+      model.bounds.push(Bound { owner, position: stop.position, kept: kept_by(stops, owner, at) })
+    }
+  }
+
+  model
 }

@@ -2,7 +2,9 @@
 import storage
 import widgets/toasts
 import ./district/catalog
-import ./rules/field_tests { Reading, Tool }
+import ./rules/correlation { evidence_at }
+import ./rules/evidence { Evidence, Observation, readings_among }
+import ./rules/field_tests { Tool }
 import ./rules/narrowing
 import ./rules/notes { Choice, Notes }
 import ./rules/outcrop { invent }
@@ -35,8 +37,16 @@ pub live notes = @station?.notes else @practice_notes.value
 pub live kit = @saved_kit.value
 pub live practice_seed = @saved_seed.value
 pub live practice = @practice_seed.map(seed => invent(catalog.units, seed))
-pub live candidates = narrowing.candidates(catalog.units, @notes)
-pub live rechecks = recheck.rechecks(catalog.units, @notes)
+
+pub live evidence = if @practice_seed is none {
+  evidence_at(catalog.units, @traverse.stations, @traverse.open_index)
+} else {
+  Evidence { notes: @notes }
+}
+
+pub live placed = @evidence.placed(catalog.units)
+pub live candidates = @evidence.candidates(catalog.units)
+pub live rechecks = recheck.rechecks(catalog.units, @evidence)
 
 pub fn choose(choice: Choice) {
   offer_undo.stop()  // Undo would now erase this choice.
@@ -47,12 +57,12 @@ pub fn choose(choice: Choice) {
   }
 }
 
-pub fn withdraw(readings: [Reading]) {
+pub fn withdraw(doubted: [Observation]) {
   offer_undo.stop()
   if @station?.number is some(number) {
-    change_traverse(it => it.withdraw(number, readings))
+    change_traverse(it => it.withdraw(number, doubted))
   } else {
-    @practice_notes.change(it => it = it.without(readings))
+    @practice_notes.change(it => it = it.without(readings_among(doubted)))
   }
 }
 
@@ -138,7 +148,7 @@ fn change_traverse<R: Owned>(change: pure fn(edit Traverse) -> R) -> R {
   })
 }
 
-pub fn count_after(choice: Choice) -> Size { narrowing.count_after(catalog.units, @notes, choice) }
+pub fn count_after(choice: Choice) -> Size { narrowing.count_after(@placed, @notes, choice) }
 
 pub fn set_packed(tool: Tool, is_packed: Bool) {
   @saved_kit.change(tools => {

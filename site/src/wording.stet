@@ -1,5 +1,6 @@
 // Phrases that several views share.
-import ./rules/field_tests { FieldTest, Reading }
+import ./rules/evidence { Observation }
+import ./rules/position { Position }
 import ./rules/unit { Unit }
 
 pub fn tally(fitting: Int, total: Int) -> Text {
@@ -7,10 +8,30 @@ pub fn tally(fitting: Int, total: Int) -> Text {
   "{fitting} of {total} units {verb}"
 }
 
-pub fn recorded(unit: Unit, test: FieldTest) -> Text {
-  "{test.label} on record: {unit.profile.record(test).text().lower_ascii()}"
+// Why an observation counts against a unit.
+pub fn reason(unit: Unit, observation: Observation) -> Text {
+  match observation {
+    :reading(reading) =>
+      "{reading.test.label} on record: {unit.profile.record(reading.test).text().lower_ascii()}"
+    :position(tie) =>
+      "Station {tie.station}'s position: {lie(tie.position, tie.against).lower_ascii()}"
+  }
 }
 
-pub fn tests_of(readings: [Reading]) -> Text {
-  readings.map(reading => reading.test.label.lower_ascii()).join(" and ")
+// A position against the station with that number.
+pub fn lie(position: Position, against: Int) -> Text {
+  match position {
+    :unknown => position.label
+    :same => "Same unit as station {against}"
+    else => "{position.label} station {against}"
+  }
 }
+
+pub fn subject(observation: Observation) -> Text {
+  match observation {
+    :reading(reading) => reading.test.label.lower_ascii()
+    :position(tie) => "station {tie.station}'s position"
+  }
+}
+
+pub fn subjects(observations: [Observation]) -> Text { observations.map(subject).join(" and ") }

@@ -1,5 +1,5 @@
 import ../district/catalog
-import ../model { Stop, can_lie, left_at }
+import ../model { Stop, can_lie, model_at }
 import ../walks { traverse_of, walk }
 import ./samples { codes }
 
@@ -13,7 +13,7 @@ test "each station's candidates are the model's, whether or not everything fits"
   for seed in 0..200 {
     stops = walk(u32(seed), 1 + seed % 7)
     for at, left in results(stops) {
-      expect left == codes(left_at(stops, at))
+      expect left == codes(model_at(stops, at).left())
       if left.is_empty() {
         stuck += 1
       } else if left.size < stops[at].notes.left().size {

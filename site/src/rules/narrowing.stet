@@ -18,21 +18,6 @@ pub fn rules_out(reading: Reading, unit: Unit, notes: Notes) -> Bool {
   reading != :barren and notes.trusts(reading.test) and not unit.profile.allows(reading)
 }
 
-// The observations that count against a unit.
-pub fn conflicts(unit: Unit, notes: Notes) -> List<Reading> {
-  claim result.is_empty() == fits(unit, notes)
-  claim every reading: Reading {
-    result.has(reading) == (notes.readings.has(reading) and rules_out(reading, unit, notes))
-  }
-
-  claim not result.has(:barren)
-
-  // Each is there once, since their number is how near the unit comes to fitting.
-  claim result.all_distinct(reading => reading.test)
-
-  notes.readings.filter(reading => rules_out(reading, unit, notes))
-}
-
 pub fn fits(unit: Unit, notes: Notes) -> Bool {
   not notes.readings.any(reading => rules_out(reading, unit, notes))
 }

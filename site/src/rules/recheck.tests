@@ -1,3 +1,7 @@
+import ./evidence { Tie, readings_among }
+import ./field_tests { Reading }
+import ./narrowing { candidates }
+import ./notes { Notes }
 import ./profile { Profile }
 import ./samples { codes, noting, sample }
 
@@ -13,7 +17,8 @@ const units: List<Unit> = [
 ]
 
 fn advice(notes: Notes) -> List<(List<Reading>, List<Text>)> {
-  rechecks(units, notes).map(recheck => (recheck.readings, codes(recheck.units)))
+  rechecks(units, Evidence { notes })
+    .map(recheck => (readings_among(recheck.observations), codes(recheck.units)))
 }
 
 test "either side of a contradiction may be wrong, but an innocent reading isn't blamed" {
@@ -27,16 +32,31 @@ test "two readings are named together when neither alone is to blame" {
   expect advice(notes.after(:surface(:weathered))) == [([:weak_fizz], ["sand"])]
 }
 
-test "an empty catalog gives nothing to recheck" { expect rechecks([], noting([:gray])).is_empty() }
+test "an empty catalog gives nothing to recheck" {
+  expect rechecks([], Evidence { notes: noting([:gray]) }).is_empty()
+}
 
 test "there's advice just when nothing fits, and following it shows the units promised" (
   readings: List<Reading>,
 ) {
   notes = noting(readings)
-  expect rechecks(units, notes).is_empty() != candidates(units, notes).is_empty()
-  for recheck in rechecks(units, notes) {
-    rest = noting(notes.readings.filter(reading => not recheck.readings.has(reading)))
+  expect rechecks(units, Evidence { notes }).is_empty() != candidates(units, notes).is_empty()
+  for recheck in rechecks(units, Evidence { notes }) {
+    doubted = readings_among(recheck.observations)
+    rest = noting(notes.readings.filter(reading => not doubted.has(reading)))
     expect candidates(units, rest) == recheck.units
-    expect notes.without(recheck.readings) == rest
+    expect notes.without(doubted) == rest
   }
+}
+
+test "each of a station's two positions counts as one observation" {
+  own = Tie { station: 2, against: 1, position: :same, allowed_codes: ["lime"] }
+  next = Tie { station: 3, against: 2, position: :same, allowed_codes: ["grit", "wacke"] }
+  found = rechecks(units, Evidence { notes: noting([:red]), ties: [own, next] })
+  expect found.map(recheck => codes(recheck.units)) == [["grit", "wacke"], ["lime"], ["sand"]]
+  expect found.map(recheck => recheck.observations) == [
+    [:reading(:red), :position(own)],
+    [:reading(:red), :position(next)],
+    [:position(own), :position(next)],
+  ]
 }

@@ -1,7 +1,7 @@
 // The outcrops that she has visited, in order. A change names its station by number, since another
 // tab may have opened or removed one meanwhile, and does nothing if that station has gone.
 import json { Json }
-import ./field_tests { Reading }
+import ./evidence { Observation, readings_among }
 import ./notes { Choice, Notes }
 import ./position { Position }
 
@@ -97,14 +97,38 @@ pub fn Traverse.choose(edit self, number: Int, choice: Choice) {
   @stations[at].notes = @stations[at].notes.after(choice)
 }
 
-pub fn Traverse.withdraw(edit self, number: Int, readings: [Reading]) {
-  claim changes_only(old self, self, number, it => Station {
-    ..it,
-    notes: it.notes.without(readings),
-  })
+// Withdraws readings that were made at that station, and positions that bear on it.
+pub fn Traverse.withdraw(edit self, number: Int, doubted: [Observation]) {
+  spec before = old @stations
+  claim @open_index == old @open_index and @stations.size == before.size
+  claim every i, was in before {
+    @stations[i] == Station {
+      ..was,
+      notes: if was.number == number {
+        was.notes.without(readings_among(doubted))
+      } else {
+        was.notes
+      },
+      position: if i > 0 and names_position(doubted, was, before[i - 1]) {
+        :unknown
+      } else {
+        was.position
+      },
+    }
+  }
+
+  for observation in doubted {
+    if observation is :position(tie) { @set_position(tie.station, tie.against, :unknown) }
+  }
 
   at = @index_of(number) else return
-  @stations[at].notes = @stations[at].notes.without(readings)
+  @stations[at].notes = @stations[at].notes.without(readings_among(doubted))
+}
+
+spec fn names_position(observations: [Observation], later: Station, earlier: Station) -> Bool {
+  any observation in observations {
+    observation is :position(tie) and tie.station == later.number and tie.against == earlier.number
+  }
 }
 
 // This does nothing unless `against` is still the number of the station before.

@@ -1,5 +1,4 @@
 // What to do next, given how many units still fit.
-import ../district/catalog
 import ../drawing/hatching { Swatch }
 import ../notebook
 import ../rules/field_tests { FieldTest, Reading }
@@ -38,7 +37,7 @@ view Identified(unit: Unit) {
 }
 
 view Undecided() {
-  if best_test(catalog.units, notebook.notes, notebook.kit) is some(test) {
+  if best_test(notebook.placed, notebook.notes, notebook.kit) is some(test) {
     <Suggestion test={test}/>
   } else {
     <p class="eyebrow">"No test left"</p>
@@ -52,14 +51,14 @@ view Undecided() {
       </p>
     }
   }
-  if missed_test(catalog.units, notebook.notes, notebook.kit) is some(test)
+  if missed_test(notebook.placed, notebook.notes, notebook.kit) is some(test)
       and test.tool is some(tool) {
     <p class="missed">"With {tool.phrase}, the {test.label.lower_ascii()} test would do better."</p>
   }
 }
 
 view Suggestion(test: FieldTest) {
-  live most = most_left(catalog.units, notebook.notes, test)
+  live most = most_left(notebook.placed, notebook.notes, test)
   live remaining = notebook.candidates.size
 
   <p class="eyebrow">"Best next test · {test.label}"</p>
@@ -79,7 +78,7 @@ view Suggestion(test: FieldTest) {
 }
 
 view Outcome(reading: Reading) {
-  live left = candidates(catalog.units, notebook.notes.after(:reading(reading)))
+  live left = candidates(notebook.placed, notebook.notes.after(:reading(reading)))
 
   <button class="plain outcome" on.click={notebook.choose(:reading(reading))}>
     <span class="result"><span class="name">{reading.label}</span><Hint reading={reading}/></span>

@@ -2,14 +2,13 @@
 import ../district/catalog
 import ../drawing/hatching { Swatch }
 import ../notebook
-import ../rules/narrowing { conflicts, fits }
 import ../rules/unit { Unit }
 import ../wording
 import ./caveats { Caveats }
 import ./sheet_link { SheetLink }
 
 pub view Candidates() {
-  live ruled_out = catalog.units.filter(unit => not fits(unit, notebook.notes))
+  live ruled_out = catalog.units.filter(unit => not notebook.evidence.fits(unit))
 
   <section id="candidates" aria-label="Candidates" tabindex="-1">
     <header class="ruled-heading">
@@ -43,8 +42,8 @@ view Candidate(unit: Unit) {
 
 view RuledOut(unit: Unit) {
   <Entry unit={unit} class="ruled-out">
-    for reading in conflicts(unit, notebook.notes) {
-      <small>{wording.recorded(unit, reading.test)}</small>
+    for observation in notebook.evidence.against(unit) key wording.subject(observation) {
+      <small>{wording.reason(unit, observation)}</small>
     }
   </Entry>
 }

@@ -1,5 +1,6 @@
 // The choices for each test, with how many units each would leave.
 import ../notebook
+import ../rules/evidence { readings_among }
 import ../rules/field_tests { FieldTest }
 import ../rules/notes { Choice, Surface }
 import ./hint { Hint }
@@ -27,8 +28,9 @@ pub view Facets() {
 
 view Facet(test: FieldTest) {
   live is_ignored = not notebook.notes.trusts(test)
-  live is_suspect =
-    notebook.rechecks.any(recheck => recheck.readings.any(reading => reading.test == test))
+  live is_suspect = notebook.rechecks.any(
+    recheck => readings_among(recheck.observations).any(reading => reading.test == test)
+  )
 
   <fieldset id="facet-{test.name}" class.ignored={@is_ignored} class.suspect={@is_suspect}>
     <legend>

@@ -1,11 +1,12 @@
 // Reads back every figure and list on the register, and compares it with the plain model.
 import json
 import test_tabs { BrowserTab, css, open_tab }
-import ../model { Model, can_give, record_of, results_of }
+import ../model { Bound, Mistakes, Model, Stop, can_give, model_at, placing, record_of, results_of }
 import ../rules/field_tests { FieldTest, Reading, Tool }
 import ../rules/notes { Surface }
-import ../rules/samples { codes, noting }
+import ../rules/samples { codes }
 import ../steps { shown, ticked }
+import ../walks { traverse_of, walk }
 
 with test_tabs
 
@@ -29,12 +30,23 @@ test "the register agrees with the model when she finds no fossils at each unit"
   expect_register(seen + [:barren], :fresh, [])
 }
 
+test "the register agrees with the model at a station of a traverse" {
+  set_time_limit(120s)
+  seed = each(0..60)
+  expect_station(walk(u32(seed), 5), seed % 5, Tool.all[..seed % 6])
+}
+
 fn expect_register(readings: [Reading], surface: Surface, kit: List<Tool>) {
   var model = Model { surface }
   for reading in readings { model = model.noting(reading) }
+  expect_station([Stop { notes: model }], 0, kit)
+}
+
+fn expect_station(stops: [Stop], at: Int, kit: List<Tool>) {
+  model = model_at(stops, at)
   tab = open_tab("/")
   tab.store(:local, "kit", json.encode(kit))
-  tab.store(:local, "notes", json.encode(noting(model.readings).after(:surface(surface))))
+  tab.store(:local, "traverse", as_saved(stops, at))
 
   expect_units(tab, model)
   expect_caveats(tab, model, kit)
@@ -42,6 +54,13 @@ fn expect_register(readings: [Reading], surface: Surface, kit: List<Tool>) {
   expect_suggestion(tab, model, kit)
   expect_missed_tool(tab, model, kit)
   expect_rechecks(tab, model)
+  expect_withdrawal(tab, stops, at)
+}
+
+fn as_saved(stops: [Stop], at: Int) -> Text {
+  var traverse = traverse_of(stops)
+  traverse.open(at + 1)
+  json.encode(traverse)
 }
 
 fn expect_units(tab: BrowserTab, model: Model) {
@@ -56,9 +75,15 @@ fn expect_units(tab: BrowserTab, model: Model) {
   expect tab.texts(css(".ruled-out .code")) == codes(ruled_out)
   reasons = ruled_out.flat_map(
     unit => model.against(unit)
-      .map(test => "{test.label} on record: {record_of(unit, test).text().lower_ascii()}")
+        .map(test => "{test.label} on record: {record_of(unit, test).text().lower_ascii()}")
+      + model.barring(unit).map(reason_from)
   )
   expect tab.texts(css(".ruled-out small")) == reasons
+}
+
+fn reason_from(bound: Bound) -> Text {
+  lie = if bound.position == :same { "same unit as" } else { bound.position.label.lower_ascii() }
+  "Station {bound.owner + 1}'s position: {lie} station {bound.owner}"
 }
 
 // Each warning has to follow the name of its own unit.
@@ -127,29 +152,38 @@ fn expect_missed_tool(tab: BrowserTab, model: Model, kit: [Tool]) {
   expect tab.texts(css(".missed")) == hints
 }
 
-// This ends by pressing the last Withdraw button.
 fn expect_rechecks(tab: BrowserTab, model: Model) {
   doubts = model.doubts()
-  suspects = FieldTest.all.filter(test => doubts.any(doubt => doubt.has(test)))
+  suspects = FieldTest.all.filter(test => doubts.any(doubt => doubt.tests.has(test)))
   expect FieldTest.all.filter(test => tab.count(css("#facet-{test.name}.suspect")) > 0) == suspects
 
   buttons = doubts.map(doubt => withdraw_button(model, doubt))
   expect tab.texts(css(".recheck button:first-child")).sorted() == buttons.sorted()
   var excuses = List<Text>()
-  if doubts.has([:color]) {
+  if doubts.has(Mistakes { tests: [:color] }) {
     excuses.push("It's weathered ({model.forgetting([:color]).left().size})")
   }
 
   expect tab.texts(css(".recheck button + button")) == excuses
-
-  doubt = doubts.last() else return
-  tab.click(withdraw_button(model, doubt))
-  expect shown(tab) == codes(model.forgetting(doubt).left())
-  expect_facets(tab, model.forgetting(doubt))
 }
 
-fn withdraw_button(model: Model, doubt: [FieldTest]) -> Text {
-  doubted = model.readings.filter(reading => doubt.has(reading.test))
-  names = doubted.map(reading => "“{reading.label}”").join(" and ")
-  "Withdraw {names} ({model.forgetting(doubt).left().size})"
+// Presses the last Withdraw button, which has to change nothing but what it names.
+fn expect_withdrawal(tab: BrowserTab, stops: [Stop], at: Int) {
+  model = model_at(stops, at)
+  doubt = model.doubts().last() else return
+  tab.click(withdraw_button(model, doubt))
+  expect shown(tab) == codes(model.mending(doubt).left())
+
+  var mended: List<Stop> = stops
+  mended[at].notes = stops[at].notes.forgetting(doubt.tests)
+  for owner in doubt.owners { mended = placing(mended, owner, :unknown) }
+  expect_facets(tab, model_at(mended, at))
+  expect tab.stored(:local, "traverse") == as_saved(mended, at)
+}
+
+fn withdraw_button(model: Model, doubt: Mistakes) -> Text {
+  doubted = model.readings.filter(reading => doubt.tests.has(reading.test))
+  names = doubted.map(reading => "“{reading.label}”")
+    + doubt.owners.map(owner => "station {owner + 1}'s position")
+  "Withdraw {names.join(" and ")} ({model.mending(doubt).left().size})"
 }

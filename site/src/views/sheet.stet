@@ -7,7 +7,6 @@ import ../links
 import ../notebook
 import ../rules/doubts { doubts_about }
 import ../rules/lookalike { closest_lookalike }
-import ../rules/narrowing { conflicts }
 import ../rules/unit { Unit }
 import ../wording
 import ./caveats { Caveats }
@@ -71,9 +70,9 @@ view Fact(term: Str, children: view()) {
 }
 
 view Verdict(unit: Unit) {
-  live against = conflicts(unit, notebook.notes)
+  live against = notebook.evidence.against(unit)
 
-  if notebook.notes.readings.is_empty() {
+  if notebook.evidence.observations().is_empty() {
     "Nothing observed yet"
   } else if @against.is_empty() {
     <span class.success={doubts_about(unit, notebook.notes).is_empty()}>
@@ -81,6 +80,6 @@ view Verdict(unit: Unit) {
     </span>
     <Caveats unit={unit}/>
   } else {
-    <span class="danger">"Ruled out by {wording.tests_of(@against)}"</span>
+    <span class="danger">"Ruled out by {wording.subjects(@against)}"</span>
   }
 }

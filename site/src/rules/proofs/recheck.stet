@@ -1,42 +1,42 @@
 // Why withdrawing a near miss's conflicts lets in the units that share them, and no others.
 part of recheck
 
-proof fn withdrawing_lets_in_just_the_group(units: [Unit], notes: Notes, miss: Unit) {
-  require near_misses(units, notes).has(miss)
-  claim candidates(units, notes.without(conflicts(miss, notes)))
-    == near_misses(units, notes).filter(unit => conflicts(unit, notes) == conflicts(miss, notes))
+proof fn withdrawing_lets_in_just_the_group(units: [Unit], evidence: Evidence, miss: Unit) {
+  require near_misses(units, evidence).has(miss)
+  claim evidence.without(evidence.against(miss)).candidates(units)
+    == near_misses(units, evidence).filter(unit => evidence.against(unit) == evidence.against(miss))
 
-  doubted = conflicts(miss, notes)
+  doubted = evidence.against(miss)
   prove every unit in units {
-    fits(unit, notes.without(doubted)) == (conflicts(unit, notes) == doubted)
+    evidence.without(doubted).fits(unit) == (evidence.against(unit) == doubted)
   } by {
-    fits_only_with_the_same_conflicts(notes, miss, unit)
+    fits_only_with_the_same_conflicts(evidence, miss, unit)
   }
 
-  prove candidates(units, notes.without(doubted))
-    == units.filter(unit => conflicts(unit, notes) == doubted)
+  prove evidence.without(doubted).candidates(units)
+    == units.filter(unit => evidence.against(unit) == doubted)
   filter_twice(
     units,
-    unit => is_near_miss(units, notes, unit),
-    unit => conflicts(unit, notes) == doubted,
+    unit => is_near_miss(units, evidence, unit),
+    unit => evidence.against(unit) == doubted,
   )
 }
 
 // A unit that fits once the miss's conflicts are withdrawn has no conflicts but those. It can't
 // have fewer of them, so it has them all.
-proof fn fits_only_with_the_same_conflicts(notes: Notes, miss: Unit, unit: Unit) {
-  require conflicts(miss, notes).size <= conflicts(unit, notes).size
-  claim fits(unit, notes.without(conflicts(miss, notes)))
-    == (conflicts(unit, notes) == conflicts(miss, notes))
+proof fn fits_only_with_the_same_conflicts(evidence: Evidence, miss: Unit, unit: Unit) {
+  require evidence.against(miss).size <= evidence.against(unit).size
+  claim evidence.without(evidence.against(miss)).fits(unit)
+    == (evidence.against(unit) == evidence.against(miss))
 
   filter_within(
-    notes.readings,
-    reading => rules_out(reading, unit, notes),
-    reading => rules_out(reading, miss, notes),
+    evidence.observations(),
+    observation => evidence.rules_out(observation, unit),
+    observation => evidence.rules_out(observation, miss),
   )
-  if fits(unit, notes.without(conflicts(miss, notes))) {
-    prove every reading in notes.readings {
-      rules_out(reading, miss, notes) or not rules_out(reading, unit, notes)
+  if evidence.without(evidence.against(miss)).fits(unit) {
+    prove every observation in evidence.observations() {
+      evidence.rules_out(observation, miss) or not evidence.rules_out(observation, unit)
     }
   }
 }
@@ -47,12 +47,12 @@ proof fn filter_twice(units: [Unit], wide: fn(Unit) -> Bool, narrow: fn(Unit) ->
 }
 
 proof fn filter_within(
-  readings: [Reading],
-  narrow: fn(Reading) -> Bool,
-  wide: fn(Reading) -> Bool,
+  observations: [Observation],
+  narrow: fn(Observation) -> Bool,
+  wide: fn(Observation) -> Bool,
 ) {
-  claim if every reading in readings { wide(reading) or not narrow(reading) } {
-    readings.filter(narrow).size < readings.filter(wide).size
-      or readings.filter(narrow) == readings.filter(wide)
+  claim if every observation in observations { wide(observation) or not narrow(observation) } {
+    observations.filter(narrow).size < observations.filter(wide).size
+      or observations.filter(narrow) == observations.filter(wide)
   }
 }
