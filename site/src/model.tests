@@ -54,7 +54,9 @@ pub fn Model.against(self, unit: Unit) -> List<FieldTest> {
   telling.filter(reading => not can_give(unit, reading)).map(reading => reading.test)
 }
 
-pub fn Model.barring(self, unit: Unit) -> List<Bound> { @bounds.filter(bound => not bound.kept.has(unit)) }
+pub fn Model.barring(self, unit: Unit) -> List<Bound> {
+  @bounds.filter(bound => not bound.kept.has(unit))
+}
 
 pub fn Model.left(self) -> List<Unit> {
   catalog.units.filter(unit => @against(unit).is_empty() and @barring(unit).is_empty())
@@ -118,8 +120,14 @@ pub fn Model.mending(self, mistakes: Mistakes) -> Model {
 pub fn Model.doubts(self) -> List<Mistakes> {
   if not @left().is_empty() { return [] }
   var sets: List<Mistakes> = [Mistakes {}]
-  for reading in @readings { sets += sets.map(set => Mistakes { ..set, tests: set.tests + [reading.test] }) }
-  for bound in @bounds { sets += sets.map(set => Mistakes { ..set, owners: set.owners + [bound.owner] }) }
+  for reading in @readings {
+    sets += sets.map(set => Mistakes { ..set, tests: set.tests + [reading.test] })
+  }
+
+  for bound in @bounds {
+    sets += sets.map(set => Mistakes { ..set, owners: set.owners + [bound.owner] })
+  }
+
   enough = sets.filter(set => not @mending(set).left().is_empty())
   fewest = enough.map(set => set.tests.size + set.owners.size).min()
   enough.filter(set => set.tests.size + set.owners.size == fewest)
@@ -167,7 +175,8 @@ pub fn placing(stops: [Stop], at: Int, position: Position) -> List<Stop> {
 // What the position of stop `owner` keeps at stop `at`, which is that one or the one before.
 fn kept_by(stops: [Stop], owner: Int, at: Int) -> List<Unit> {
   position = stops[owner].position
-  others = model_at(placing(stops, owner, :unknown), if at == owner { at - 1 } else { owner }).left()
+  others =
+    model_at(placing(stops, owner, :unknown), if at == owner { at - 1 } else { owner }).left()
   if others.is_empty() { return catalog.units }
   catalog.units.filter(unit => others.any(other => {
     if at == owner { can_lie(unit, position, other) } else { can_lie(other, position, unit) }

@@ -8,6 +8,7 @@ import ./rules/field_tests { Tool }
 import ./rules/narrowing
 import ./rules/notes { Choice, Notes }
 import ./rules/outcrop { invent }
+import ./rules/position { Position }
 import ./rules/recheck
 import ./rules/traverse { Traverse, max_stations }
 
@@ -33,6 +34,13 @@ live open_number = @traverse.open_station().number
 
 // The station that the register speaks of. In practice there's none.
 pub live station = if @practice_seed is none { some(@traverse.open_station()) } else { none }
+
+pub live previous_number = if @practice_seed is none {
+  @traverse.stations.get(@traverse.open_index - 1)?.number
+} else {
+  none
+}
+
 pub live notes = @station?.notes else @practice_notes.value
 pub live kit = @saved_kit.value
 pub live practice_seed = @saved_seed.value
@@ -64,6 +72,12 @@ pub fn withdraw(doubted: [Observation]) {
   } else {
     @practice_notes.change(it => it = it.without(readings_among(doubted)))
   }
+}
+
+pub fn set_position(position: Position, against: Int) {
+  offer_undo.stop()
+  number = @open_number
+  change_traverse(it => it.set_position(number, against, position))
 }
 
 pub fn set_label(label: Text) {
@@ -149,6 +163,10 @@ fn change_traverse<R: Owned>(change: pure fn(edit Traverse) -> R) -> R {
 }
 
 pub fn count_after(choice: Choice) -> Size { narrowing.count_after(@placed, @notes, choice) }
+
+pub fn count_with(position: Position) -> Size {
+  correlation.count_with(catalog.units, @traverse.stations, @traverse.open_index, position)
+}
 
 pub fn set_packed(tool: Tool, is_packed: Bool) {
   @saved_kit.change(tools => {

@@ -30,3 +30,9 @@ pub fn ticked(tab: BrowserTab) -> List<Text> {
 }
 
 pub fn open_station(tab: BrowserTab, number: Int) { tab.type("Open station", "{number}") }
+
+pub fn add_station(tab: BrowserTab, position: Str, readings: [Reading]) {
+  tab.click("Next station")
+  pick(tab, "position", position)
+  observe(tab, readings)
+}

@@ -21,6 +21,13 @@ pub fn evidence_at_each(units: [Unit], stations: [Station]) -> List<Evidence> {
   List.filled_by(stations.size, at => gather(units, stations, forward, back, at))
 }
 
+// The number that's printed beside a choice of position.
+pub fn count_with(units: [Unit], stations: [Station], at: Int, position: Position) -> Size {
+  var supposed: List<Station> = stations
+  supposed[at].position = position
+  evidence_at(units, supposed, at).candidates(units).size
+}
+
 fn gather(units: [Unit], stations: [Station], forward: Sweep, back: Sweep, at: Int) -> Evidence {
   here = stations[at]
   var ties = List<Tie>()

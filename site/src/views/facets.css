@@ -1,11 +1,13 @@
-.facets, fieldset.surface {
+.facets, fieldset.across {
   display: grid;
   grid-template-columns: repeat(2, minmax(0, 1fr));
   gap: 1rem 1.25rem;
 }
 
 fieldset { display: block; min-width: 0; margin: 0; padding: 0; border: 0; container-type: inline-size; }
-fieldset.surface { grid-column: 1 / -1; }
+fieldset.across, #position-help { grid-column: 1 / -1; }
+#facet-position { row-gap: 0; }
+#position-help { padding: 0 0.35rem 0.2rem; }
 
 legend {
   display: flex;

@@ -3,6 +3,8 @@ import ../notebook
 import ../rules/evidence { readings_among }
 import ../rules/field_tests { FieldTest }
 import ../rules/notes { Choice, Surface }
+import ../rules/position { Position }
+import ../rules/traverse { Station }
 import ./hint { Hint }
 
 pub view Facets() {
@@ -15,15 +17,49 @@ pub view Facets() {
       <small class="muted">"Units left by each choice"</small>
     </header>
     <div class="facets">
-      <fieldset id="facet-surface" class="surface">
+      <fieldset id="facet-surface" class="across">
         <legend>"Surface"</legend>
         for surface in Surface.all {
-          <Option group="surface" choice={:surface(surface)} label={surface.label}/>
+          <NoteOption group="surface" choice={:surface(surface)} label={surface.label}/>
         }
       </fieldset>
+      if notebook.station is some(station) and notebook.previous_number is some(against) {
+        <PositionFacet station={station} against={against}/>
+      }
       for test in FieldTest.all { <Facet test={test}/> }
     </div>
   </section>
+}
+
+view PositionFacet(station: Station, against: Int) {
+  live is_suspect = notebook.rechecks
+    .flat_map(recheck => recheck.observations)
+    .any(observation => observation is :position(tie) and tie.station == station.number)
+
+  <fieldset
+    id="facet-position"
+    class="across"
+    class.suspect={@is_suspect}
+    aria-describedby="position-help"
+  >
+    <legend>
+      "Position"
+      if @is_suspect { <small class="remark">"recheck"</small> }
+    </legend>
+    <small id="position-help" class="muted">
+      "How this outcrop lies against station {against}. Faults aren't allowed for."
+    </small>
+    for position in Position.all {
+      <Option
+        group="position"
+        label={position.label}
+        count={notebook.count_with(position)}
+        is_chosen={station.position == position}
+        is_blank={position == :unknown}
+        on.choose={notebook.set_position(position, against)}
+      />
+    }
+  </fieldset>
 }
 
 view Facet(test: FieldTest) {
@@ -43,27 +79,46 @@ view Facet(test: FieldTest) {
         <small class="remark">"needs {tool.phrase}"</small>
       }
     </legend>
-    <Option group="facet-{test.name}" choice={:untried(test)} label="Not tried"/>
+    <NoteOption group="facet-{test.name}" choice={:untried(test)} label="Not tried"/>
     for reading in test.readings() {
-      <Option group="facet-{test.name}" choice={:reading(reading)} label={reading.label}/>
+      <NoteOption group="facet-{test.name}" choice={:reading(reading)} label={reading.label}/>
     }
   </fieldset>
 }
 
-// A choice that leaves nothing can still be made, since it may be just what she saw.
-view Option(group: HtmlName, choice: Choice, label: Str) {
-  live count = notebook.count_after(choice)
+view NoteOption(group: HtmlName, choice: Choice, label: Str) {
+  <Option
+    group={group}
+    label={label}
+    count={notebook.count_after(choice)}
+    is_chosen={notebook.notes.has_chosen(choice)}
+    is_blank={choice is :untried(_)}
+    on.choose={notebook.choose(choice)}
+  >
+    if choice is :reading(reading) { <Hint reading={reading} class="hint"/> }
+  </Option>
+}
 
-  <label class="option" class.untried={choice is :untried(_)} class.dead-end={@count == 0}>
+// A choice that leaves nothing can still be made, since it may be just what she saw.
+view Option(
+  group: HtmlName,
+  label: Str,
+  count: Int,
+  is_chosen: Bool,
+  is_blank: Bool,
+  children: view(),
+  on.choose,
+) {
+  <label class="option" class.untried={is_blank} class.dead-end={count == 0}>
     <input
       type="radio"
-      aria-label="{label}, leaves {@count.with_noun("unit", "units")}"
+      aria-label="{label}, leaves {count.with_noun("unit", "units")}"
       name={group}
-      checked={notebook.notes.has_chosen(choice)}
-      on.change={notebook.choose(choice)}
+      checked={is_chosen}
+      on.change={on.choose()}
     />
     <span class="name">{label}</span>
-    if choice is :reading(reading) { <Hint reading={reading} class="hint"/> }
-    <span class="count">"{@count}"</span>
+    children()
+    <span class="count">"{count}"</span>
   </label>
 }

@@ -7,6 +7,7 @@ import ../rules/notes { Surface }
 import ../rules/samples { codes }
 import ../steps { shown, ticked }
 import ../walks { traverse_of, walk }
+import ../rules/position { Position }
 
 with test_tabs
 
@@ -50,10 +51,10 @@ fn expect_station(stops: [Stop], at: Int, kit: List<Tool>) {
 
   expect_units(tab, model)
   expect_caveats(tab, model, kit)
-  expect_facets(tab, model)
+  expect_facets(tab, stops, at)
   expect_suggestion(tab, model, kit)
   expect_missed_tool(tab, model, kit)
-  expect_rechecks(tab, model)
+  expect_rechecks(tab, model, at)
   expect_withdrawal(tab, stops, at)
 }
 
@@ -102,8 +103,15 @@ fn expect_caveats(tab: BrowserTab, model: Model, kit: [Tool]) {
   expect tab.texts(css(".identified h2, .field-mark strong, #advice .caveat")) == advised
 }
 
-fn expect_facets(tab: BrowserTab, model: Model) {
+fn expect_facets(tab: BrowserTab, stops: [Stop], at: Int) {
+  model = model_at(stops, at)
   var counts: List<Int> = Surface.all.map(surface => Model { ..model, surface }.left().size)
+  if at > 0 {
+    for position in Position.all {
+      counts.push(model_at(placing(stops, at, position), at).left().size)
+    }
+  }
+
   for test in FieldTest.all {
     counts.push(model.forgetting([test]).left().size)
     counts += model.counts(test)
@@ -112,7 +120,9 @@ fn expect_facets(tab: BrowserTab, model: Model) {
   expect tab.texts(css(".option .count")) == counts.map(count => "{count}")
 
   noted = Reading.all.filter(reading => model.readings.has(reading))
-  expect ticked(tab) == ["{model.surface.label}"] + noted.map(reading => "{reading.label}")
+  var setting: List<Text> = [model.surface.label]
+  if stops[at].position != :unknown { setting.push(stops[at].position.label) }
+  expect ticked(tab) == setting + noted.map(reading => "{reading.label}")
 }
 
 fn expect_suggestion(tab: BrowserTab, model: Model, kit: [Tool]) {
@@ -152,10 +162,11 @@ fn expect_missed_tool(tab: BrowserTab, model: Model, kit: [Tool]) {
   expect tab.texts(css(".missed")) == hints
 }
 
-fn expect_rechecks(tab: BrowserTab, model: Model) {
+fn expect_rechecks(tab: BrowserTab, model: Model, at: Int) {
   doubts = model.doubts()
   suspects = FieldTest.all.filter(test => doubts.any(doubt => doubt.tests.has(test)))
   expect FieldTest.all.filter(test => tab.count(css("#facet-{test.name}.suspect")) > 0) == suspects
+  expect tab.is_visible(css("#facet-position.suspect")) == doubts.any(doubt => doubt.owners.has(at))
 
   buttons = doubts.map(doubt => withdraw_button(model, doubt))
   expect tab.texts(css(".recheck button:first-child")).sorted() == buttons.sorted()
@@ -177,7 +188,7 @@ fn expect_withdrawal(tab: BrowserTab, stops: [Stop], at: Int) {
   var mended: List<Stop> = stops
   mended[at].notes = stops[at].notes.forgetting(doubt.tests)
   for owner in doubt.owners { mended = placing(mended, owner, :unknown) }
-  expect_facets(tab, model_at(mended, at))
+  expect_facets(tab, mended, at)
   expect tab.stored(:local, "traverse") == as_saved(mended, at)
 }
 
