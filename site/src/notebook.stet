@@ -54,6 +54,7 @@ pub live evidence = if @practice_seed is none {
 
 pub live placed = @evidence.placed(catalog.units)
 pub live candidates = @evidence.candidates(catalog.units)
+pub live is_settled_by_position = @evidence.is_settled_by_position(catalog.units)
 pub live rechecks = recheck.rechecks(catalog.units, @evidence)
 
 pub fn choose(choice: Choice) {

@@ -51,7 +51,8 @@ test "nothing that she does in practice changes her own observations" {
   var dice = random.new(each(0..8))
   tabs = [open_tab("/"), open_tab("/")]
   var current = 0
-  observe(tabs[current], [:gray, :hard])
+  steps.add_station(tabs[current], "Same unit", [:gray, :hard])
+  saved = tabs[current].stored(:local, "traverse")
   tabs[current].click("Try a practice outcrop")
   for _ in 0..25 {
     tab = tabs[current]
@@ -69,5 +70,9 @@ test "nothing that she does in practice changes her own observations" {
   }
 
   tabs[current].click("End practice")
-  for tab in tabs { expect ticked(tab) == ["Fresh", "Gray", "Scratches steel"] }
+  for tab in tabs {
+    expect ticked(tab) == ["Fresh", "Same unit", "Gray", "Scratches steel"]
+  }
+
+  expect tabs[current].stored(:local, "traverse") == saved
 }

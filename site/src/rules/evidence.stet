@@ -31,6 +31,11 @@ pub fn Evidence.candidates(self, units: [Unit]) -> List<Unit> {
   units.filter(unit => @fits(unit))
 }
 
+// Whether one unit fits, though the outcrop's own observations would leave more.
+pub fn Evidence.is_settled_by_position(self, units: [Unit]) -> Bool {
+  @candidates(units).size == 1 and narrowing.candidates(units, @notes).size > 1
+}
+
 pub fn Evidence.observations(self) -> List<Observation> {
   @notes.readings.map(reading => Observation.reading(reading))
     + @ties.map(tie => Observation.position(tie))

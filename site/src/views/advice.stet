@@ -28,7 +28,10 @@ pub view Advice() {
 }
 
 view Identified(unit: Unit) {
-  <p class="eyebrow">"One unit fits"</p>
+  <p class="eyebrow">
+    "One unit fits"
+    if notebook.is_settled_by_position { ", by position" }
+  </p>
   <div class="identified"><Swatch unit={unit}/><h2>{unit.name}</h2></div>
   <Caveats unit={unit}/>
   <p>{unit.description}</p>
@@ -43,6 +46,9 @@ view Undecided() {
     <p class="eyebrow">"No test left"</p>
     <h2>"Nothing you can try separates these {notebook.candidates.size}"</h2>
     <p>"Look for each one's field mark, or walk to a contact and identify the unit next to it."</p>
+    if notebook.station is not none {
+      <p>"You can note the next outcrop as a station, with how it lies against the one before."</p>
+    }
     for unit in notebook.candidates {
       <p class="field-mark">
         <strong><SheetLink unit={unit} place={:advice}>{unit.name}</SheetLink>": "</strong>

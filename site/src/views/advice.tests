@@ -1,5 +1,7 @@
 import test_tabs { BrowserTab, css, open_tab }
-import ../steps { observe, pick, sheets_linked_from_advice, shown, ticked }
+import ../steps {
+  add_station, observe, open_station, pick, sheets_linked_from_advice, shown, ticked,
+}
 
 with test_tabs
 
@@ -100,4 +102,36 @@ test "two shales that differ only in fossils stay undecided until she finds some
   tab.click("Open its survey sheet")
   expect tab.texts(css(".lookalike a")) == ["Lantern Shale"]
   expect tab.texts(css(".tell strong")) == ["Search for fossils."]
+}
+
+test "with no test left she's told that she can note another station, except in practice" {
+  is_practice = each(false, true)
+  tab = open_tab("/")
+  if is_practice { tab.click("Try a practice outcrop") }
+  observe(tab, [:platy, :soft, :black, :no_fizz, :barren])
+  expect tab.is_visible("No test left")
+  expect tab.has_text(css("#advice"), "note the next outcrop as a station") != is_practice
+}
+
+// What the advice and the sheet say of the one unit that fits.
+fn findings(tab: BrowserTab) -> List<Text> {
+  advised = tab.texts(css("#advice :is(.eyebrow, h2)"))
+  tab.click("Open its survey sheet")
+  verdict = tab.texts(css("dl > :last-child dd"))
+  tab.back()
+  advised + verdict
+}
+
+test "the advice and the sheet say by position, until the station's own observations would do" {
+  set_time_limit(120s)
+  tab = open_tab("/")
+  observe(tab, [:platy, :soft, :black, :no_fizz, :barren])
+  add_station(tab, "Directly above", [:coarse])
+  (advised, verdict) =
+    ("One unit fits, by position", "Fits your observations, singled out by position")
+  expect findings(tab) == [advised, "Quernby Grit", verdict]
+  open_station(tab, 1)
+  expect findings(tab) == [advised, "Lantern Shale", verdict]
+  observe(tab, [:shells])
+  expect findings(tab) == ["One unit fits", "Lantern Shale", "Fits your observations"]
 }

@@ -77,6 +77,7 @@ view Verdict(unit: Unit) {
   } else if @against.is_empty() {
     <span class.success={doubts_about(unit, notebook.notes).is_empty()}>
       "Fits your observations"
+      if notebook.is_settled_by_position { ", singled out by position" }
     </span>
     <Caveats unit={unit}/>
   } else {

@@ -1,6 +1,7 @@
 import test_tabs { BrowserTab, css, open_tab, role }
 import ../model { Model }
-import ../steps { observe, pick, shown }
+import ../rules/field_tests { Reading }
+import ../steps { add_station, observe, pick, shown }
 
 with test_tabs
 
@@ -144,6 +145,20 @@ test "a sheet with both doubts and every test noted prints on one page" {
   tab.resize(718, 980)
   tab.set_printing(true)
   expect tab.count(css("dd .caveat")) == 2 and tab.bounding_box(css("article")).height <= 980
+}
+
+test "a sheet that's singled out by position, and in doubt, prints on one page" {
+  tab = open_tab("/")
+  observe(
+    tab,
+    if each(false, true) { [Reading.black, :plants] } else { [Reading.conchoidal, :powder_fizz] },
+  )
+  add_station(tab, "Same unit", [:very_fine, :barren, :no_pull])
+  tab.click("Open its survey sheet")
+  tab.resize(718, 980)
+  tab.set_printing(true)
+  expect tab.has_text(css("dl"), "by position") and tab.is_visible(css("dd .caveat"))
+  expect tab.bounding_box(css("article")).height <= 980
 }
 
 test "a unit opens from the section too" {

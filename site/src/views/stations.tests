@@ -1,5 +1,5 @@
 import test_tabs { BrowserTab, css, open_blank_tab, open_tab }
-import ../steps { observe, open_station, pick, ticked }
+import ../steps { add_station, observe, open_station, pick, shown, ticked }
 
 with test_tabs
 
@@ -121,4 +121,30 @@ test "the page says so if what's saved can't be read, and doesn't pass off older
   observe(tab, [:red])
   expect trouble(tab) == "" and ticked(tab) == ["Fresh", "Red"]
   expect tab.stored(:local, kept_as) == `{"stations":[`
+}
+
+test "the notes that an earlier version saved are station 1, and practice changes no station" {
+  tab = open_blank_tab()
+  tab.store(:local, "notes", `{"readings":["gray","brisk_fizz"],"surface":"weathered"}`)
+  tab.visit("/")
+  expect heading(tab) == "Station 1" and ticked(tab) == ["Weathered", "Gray", "Brisk fizz"]
+  tab.type("Label", "Below the weir")
+  add_station(tab, "Somewhere below", [])
+  expect shown(tab).size == 21
+
+  tab.click("Try a practice outcrop")
+  expect tab.count(css("#stations, #facet-position")) == 0 and shown(tab).size == 24
+  observe(tab, [:platy])
+  tab.click("End practice")
+  tab.reload()
+  if each(false, true) {
+    tab.click("New traverse")
+    expect listed(tab) == ["Station 1"] and ticked(tab) == ["Fresh"]
+    tab.click("Undo")
+  }
+
+  expect heading(tab) == "Station 2" and ticked(tab) == ["Fresh", "Somewhere below"]
+  open_station(tab, 1)
+  expect ticked(tab) == ["Weathered", "Gray", "Brisk fizz"]
+    and tab.value("Label") == "Below the weir"
 }
