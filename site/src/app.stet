@@ -3,6 +3,7 @@ import site
 import widgets/toasts
 import widgets/tooltips
 import ./drawing/hatching { Hatchings }
+import ./views/log { LogScreen }
 import ./views/register { Register }
 import ./views/sheet { SheetScreen }
 import ./views/sheet_link { restore_focus }
@@ -11,14 +12,15 @@ const config = site.Config { base: "./" }
 
 view Page() {
   live opened = router.query("unit")
-  var has_seen_sheet = false
+  live is_away = @opened is not none or router.query("page") == "log"
+  var has_been_away = false
 
   task keep_her_place {
-    restart on @opened
+    restart on @is_away
 
-    if @opened is not none {
-      @has_seen_sheet = true
-    } else if @has_seen_sheet {
+    if @is_away {
+      @has_been_away = true
+    } else if @has_been_away {
       await restore_focus()
     }
   }
@@ -27,7 +29,7 @@ view Page() {
   <toasts.ToastList/>
   <tooltips.Tooltips/>
 
-  // The register stays behind a sheet, so that she comes back to it as she left it.
-  <div hidden={@opened is not none}><Register/></div>
-  if @opened is some(code) { <SheetScreen key={code} code={code}/> }
+  // The register stays behind a sheet or the log, so that she comes back to it as she left it.
+  <div hidden={@is_away}><Register/></div>
+  if @opened is some(code) { <SheetScreen key={code} code={code}/> } else if @is_away { <LogScreen/> }
 }

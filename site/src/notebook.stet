@@ -87,7 +87,11 @@ pub fn set_label(label: Text) {
   change_traverse(it => it.set_label(number, label))
 }
 
-pub fn open_station(number: Int) { change_traverse(it => it.open(number)) }
+// The log can be reached by its address during practice, so this may have to end that.
+pub fn open_station(number: Int) {
+  if @practice_seed is not none { go_to_outcrop(none) }
+  change_traverse(it => it.open(number))
+}
 
 pub fn add_station() {
   if change_traverse(it => it.add_station()) {

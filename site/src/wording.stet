@@ -1,5 +1,6 @@
 // Phrases that several views share.
 import ./rules/evidence { Observation }
+import ./rules/field_tests { Reading }
 import ./rules/position { Position }
 import ./rules/unit { Unit }
 
@@ -7,6 +8,8 @@ pub fn tally(fitting: Int, total: Int) -> Text {
   verb = if fitting == 1 { "fits" } else { "fit" }
   "{fitting} of {total} units {verb}"
 }
+
+pub fn noted(reading: Reading) -> Text { "{reading.test.label}: {reading.label.lower_ascii()}" }
 
 // Why an observation counts against a unit.
 pub fn reason(unit: Unit, observation: Observation) -> Text {

@@ -33,7 +33,7 @@ view Identified(unit: Unit) {
     if notebook.is_settled_by_position { ", by position" }
   </p>
   <div class="identified"><Swatch unit={unit}/><h2>{unit.name}</h2></div>
-  <Caveats unit={unit}/>
+  <Caveats unit={unit} notes={notebook.notes}/>
   <p>{unit.description}</p>
   <p><strong>"To confirm it: "</strong>{unit.field_mark}</p>
   <SheetLink unit={unit} place={:advice} class="button primary">"Open its survey sheet"</SheetLink>
@@ -53,7 +53,7 @@ view Undecided() {
       <p class="field-mark">
         <strong><SheetLink unit={unit} place={:advice}>{unit.name}</SheetLink>": "</strong>
         {unit.field_mark}
-        <Caveats unit={unit}/>
+        <Caveats unit={unit} notes={notebook.notes}/>
       </p>
     }
   }

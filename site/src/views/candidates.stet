@@ -36,7 +36,7 @@ pub view Candidates() {
 view Candidate(unit: Unit) {
   <Entry unit={unit} class="candidate">
     <small>"{unit.profile.color.text()} · {unit.profile.grain.text()}"</small>
-    <Caveats unit={unit} lead="Kept"/>
+    <Caveats unit={unit} notes={notebook.notes} lead="Kept"/>
   </Entry>
 }
 

@@ -1,10 +1,10 @@
-// The warnings about a doubtful fit, which the list, the advice and the sheet all give.
-import ../notebook
+// The warnings about a doubtful fit, which the list, the advice, the sheet and the log all give.
 import ../rules/doubts { Doubt, doubts_about }
+import ../rules/notes { Notes }
 import ../rules/unit { Unit }
 
-pub view Caveats(unit: Unit, lead: Str = "In doubt") {
-  for reason in doubts_about(unit, notebook.notes).map(describe) {
+pub view Caveats(unit: Unit, notes: Notes, lead: Str = "In doubt") {
+  for reason in doubts_about(unit, notes).map(describe) {
     <small class="caveat">"{lead}: {reason}"</small>
   }
 }

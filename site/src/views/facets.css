@@ -1,3 +1,5 @@
+.ruled-heading { flex-wrap: wrap; row-gap: 0; }
+
 .facets, fieldset.across {
   display: grid;
   grid-template-columns: repeat(2, minmax(0, 1fr));

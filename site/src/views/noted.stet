@@ -23,7 +23,7 @@ pub view NotedSoFar() {
       }
       for reading in notebook.notes.readings {
         <Chip
-          text="{reading.test.label}: {reading.label.lower_ascii()}"
+          text={wording.noted(reading)}
           is_ignored={not notebook.notes.trusts(reading.test)}
           on.withdraw={notebook.choose(:untried(reading.test))}
         />

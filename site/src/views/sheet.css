@@ -1,14 +1,4 @@
-main { max-width: 70rem; margin: 0 auto; padding: 0.75rem clamp(0.5rem, 2.5vw, 2rem) 3rem; }
-nav { display: flex; justify-content: space-between; margin-bottom: 0.75rem; }
-
-article {
-  padding: clamp(1rem, 3vw, 2.25rem);
-  border: 4px double var(--foreground);
-  background: var(--card);
-}
-
 header { display: flex; align-items: center; justify-content: space-between; gap: 1rem; }
-h1 { font-size: clamp(1.7rem, 4vw, 2.6rem); line-height: 1.2; outline: none; }
 .symbol { padding: 0.5rem 0.9rem; border: 1.5px solid; font: 600 1.8rem/1.2 var(--font-heading); }
 
 dl {
@@ -39,7 +29,5 @@ article :global(.prose) { font: 1.05rem/1.45 var(--font-heading); }
 }
 
 @media print {
-  main { padding: 0; }
-  nav { display: none; }
   article :global(.prose) { font-size: 0.9rem; line-height: 1.35; }
 }

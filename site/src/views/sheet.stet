@@ -1,9 +1,6 @@
 // A unit's survey sheet.
-import icons { Icon }
-import router
 import ../district/catalog
 import ../drawing/column { Column }
-import ../links
 import ../notebook
 import ../rules/doubts { doubts_about }
 import ../rules/lookalike { closest_lookalike }
@@ -11,22 +8,17 @@ import ../rules/unit { Unit }
 import ../wording
 import ./caveats { Caveats }
 import ./comparison { Comparison }
+import ./printable { Printable }
 
 pub view SheetScreen(code: Str) {
-  <main>
-    <nav>
-      <button class="ghost" on.click={router.return_to(links.register())}>
-        <Icon name={icons.arrow_left}/>"Back to the register"
-      </button>
-      <button class="ghost" on.click={Window.print()}><Icon name={icons.printer}/>"Print"</button>
-    </nav>
+  <Printable>
     if catalog.find(code) is some(unit) {
       <Sheet unit={unit}/>
     } else {
       <title>"No such unit"</title>
       <h1>"The register has no unit with that symbol."</h1>
     }
-  </main>
+  </Printable>
 }
 
 view Sheet(unit: Unit) {
@@ -79,7 +71,7 @@ view Verdict(unit: Unit) {
       "Fits your observations"
       if notebook.is_settled_by_position { ", singled out by position" }
     </span>
-    <Caveats unit={unit}/>
+    <Caveats unit={unit} notes={notebook.notes}/>
   } else {
     <span class="danger">"Ruled out by {wording.subjects(@against)}"</span>
   }

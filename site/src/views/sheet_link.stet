@@ -1,4 +1,5 @@
-// The ways from the register to a sheet, which keep the keyboard's place for when she comes back.
+// The ways from the register to a sheet or the log, which keep the keyboard's place for when she
+// comes back.
 import router
 import ../links
 import ../rules/unit { Unit }
@@ -6,13 +7,23 @@ import ../rules/unit { Unit }
 // Each of these has at most one link to a unit.
 pub type Place = list | advice | answer
 
-// A selector for the link by which she last left the register.
+// A selector for where the focus returns, which is mostly the link by which she left the register.
 var opener: Text? = none
 
 pub view SheetLink(unit: Unit, place: Place, children: view(), ...a) {
   live id: HtmlName = "link-{place.name}-{unit.code}"
 
   <a id={@id} href={links.sheet(unit)} on.click={@opener = "#{@id}"} ...>children()</a>
+}
+
+pub view LogLink(children: view(), ...a) {
+  <a id="link-log" href={links.log()} on.click={@opener = "#link-log"} ...>children()</a>
+}
+
+// Leaves the log for the register, with the focus on the control that names the open station.
+pub fn return_to_station() {
+  @opener = "#open-station"
+  router.return_to(links.register())
 }
 
 pub fn open_without_link(unit: Unit) {

@@ -13,8 +13,13 @@ h2 { min-width: 6.5rem; font-size: 1.3rem; }
 label { display: flex; flex: 1 1 14rem; align-items: center; gap: 0.5rem; min-width: 0; margin: 0; }
 .naming { flex-grow: 2; }
 select, input { flex: 1; width: 0; min-width: 0; max-width: none; text-overflow: ellipsis; }
+.button { border: 1px solid var(--rule); }
 .alert { margin-top: 0.5rem; }
 
 @media (pointer: coarse), (width < 48rem) {
-  .row > * { flex: 1 1 auto; min-height: 2.5rem; }
+  .row > * { min-height: 2.5rem; }
+}
+
+@media (width < 32rem) {
+  .row > * { flex: 1 1 40%; }
 }

@@ -1,6 +1,7 @@
 // The controls that open, label, add and remove the stations of her traverse.
 import ../notebook
 import ../rules/traverse { Station }
+import ./sheet_link { LogLink }
 
 pub view Stations(open: Station) {
   <section id="stations" aria-label="Stations">
@@ -43,6 +44,7 @@ pub view Stations(open: Station) {
         "Remove station"
       </button>
       <button class="small" on.click={notebook.new_traverse()}>"New traverse"</button>
+      <LogLink class="button small">"Traverse log"</LogLink>
     </div>
   </section>
   <StorageTrouble/>
