@@ -1,0 +1,114 @@
+#!/usr/bin/env node
+// Opens 100 stations in the built site, for what a page test can't see: how long a choice takes, and
+// where the printed log's pages break.
+import assert from "node:assert/strict";
+import { spawn } from "node:child_process";
+import { once } from "node:events";
+import { mkdtemp, readFile, rm } from "node:fs/promises";
+import { createServer } from "node:http";
+import { tmpdir } from "node:os";
+import { extname, join } from "node:path";
+import { setTimeout as sleep } from "node:timers/promises";
+
+const types = { ".html": "text/html", ".js": "text/javascript", ".css": "text/css" };
+const server = createServer(async (request, response) => {
+  const path = new URL(request.url, "http://127.0.0.1").pathname.replace(/\/$/, "/index.html");
+  const body = await readFile(join(process.env.SITE, path)).catch(() => null);
+  response.writeHead(body ? 200 : 404, { "content-type": types[extname(path)] ?? "text/plain" }).end(body);
+}).listen(0, "127.0.0.1");
+await once(server, "listening");
+
+const profile = await mkdtemp(join(tmpdir(), "traverse-"));
+const flags = ["--headless", "--remote-debugging-pipe", `--user-data-dir=${profile}`];
+if (process.getuid?.() === 0) flags.push("--no-sandbox"); // Chromium has no sandbox for root.
+const chromium = spawn(process.env.CHROME_PATH || "chromium", flags, {
+  stdio: ["ignore", "ignore", "ignore", "pipe", "pipe"],
+  timeout: 120_000,
+});
+const exited = once(chromium, "exit");
+
+// DevTools' messages are JSON, each ended by a zero byte.
+const waiting = [];
+let unread = "";
+let sessionId;
+chromium.stdio[4].setEncoding("utf8").on("data", (chunk) => {
+  const messages = (unread + chunk).split("\0");
+  unread = messages.pop();
+  for (const message of messages.map((text) => JSON.parse(text))) waiting[message.id]?.(message);
+});
+
+async function send(method, params) {
+  const reply = new Promise((resolve) => waiting.push(resolve));
+  chromium.stdio[3].write(JSON.stringify({ id: waiting.length - 1, method, params, sessionId }) + "\0");
+  const { result, error } = await Promise.race([reply, exited]);
+  assert(result && !result.exceptionDetails, `${method} failed: ${JSON.stringify(error ?? result)}`);
+  return result;
+}
+
+async function inPage(code, argument) {
+  const expression = `(${code})(${JSON.stringify(argument)})`;
+  return (await send("Runtime.evaluate", { expression, awaitPromise: true, returnByValue: true })).result.value;
+}
+
+async function visit(address, awaited) {
+  await send("Page.navigate", { url: `http://127.0.0.1:${server.address().port}${address}` });
+  while (!(await inPage((selector) => document.querySelector(selector) !== null, awaited))) await sleep(50);
+}
+
+// Few readings leave many units, which is the most work. The rows have several heights.
+function largestTraverse() {
+  const positions = ["directly_above", "directly_below", "somewhere_above", "somewhere_below", "same"];
+  const stations = Array.from({ length: 100 }, (_, at) => ({
+    number: at + 1,
+    label: "Below the weir. ".repeat(at % 7),
+    notes: { readings: ["gray", "barren", "no_pull"].slice(at % 3), surface: "weathered" },
+    position: at === 0 ? "unknown" : positions[at % 5],
+  }));
+  return JSON.stringify({ stations, open_index: 50 });
+}
+
+async function timeEachChoice() {
+  const times = [];
+  for (const choice of document.querySelectorAll(".option input:not(:checked)")) {
+    const start = performance.now();
+    choice.click();
+    await new Promise((resolve) => requestAnimationFrame(resolve));
+    times.push(performance.now() - start);
+  }
+  return times.sort((a, b) => a - b);
+}
+
+// A tagged PDF has a tree of the page's elements, whose leaves say which page they're drawn on.
+function pagesOfEachRow(pdf) {
+  const objects = new Map([...pdf.matchAll(/(\d+) 0 obj\n(.*?)endobj/gs)].map(([, id, body]) => [id, body]));
+  const pagesOf = (element) =>
+    [...(element.split("/K ")[1] ?? "").matchAll(/(\/Pg )?(\d+) 0 R|\b\d+\b/g)].flatMap(([, isPage, id]) =>
+      isPage ? [id] : id ? pagesOf(objects.get(id)) : (element.match(/\/Pg (\d+)/)?.[1] ?? []));
+  return [...objects.values()].filter((body) => /\/S \/TR\b/.test(body)).map((row) => [...new Set(pagesOf(row))]);
+}
+
+try {
+  const { targetId } = await send("Target.createTarget", { url: "about:blank" });
+  ({ sessionId } = await send("Target.attachToTarget", { targetId, flatten: true }));
+  await visit("/", "#stations");
+  await inPage((saved) => localStorage.setItem("traverse", saved), largestTraverse());
+
+  await visit("/?page=log", ".finding");
+  const { data } = await send("Page.printToPDF", { generateTaggedPDF: true });
+  const rows = pagesOfEachRow(Buffer.from(data, "base64").toString("latin1")).slice(1); // The headings repeat.
+  const pages = new Set(rows.flat()).size;
+  console.log(`The log prints ${rows.length} rows on ${pages} pages.`);
+  assert(rows.length === 100 && pages > 1);
+  assert(rows.every((row) => row.length === 1), "a row is split between pages");
+
+  await visit("/", "#facet-position");
+  const times = await inPage(timeEachChoice);
+  const typical = times[times.length >> 1];
+  console.log(`A choice typically takes ${typical.toFixed()} ms, and at most ${times.at(-1).toFixed()}.`);
+  assert(typical < 200, "a choice is slow to answer");
+} finally {
+  server.close();
+  chromium.kill();
+  await exited;
+  await rm(profile, { recursive: true, force: true, maxRetries: 10 });
+}
