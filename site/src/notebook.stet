@@ -169,8 +169,8 @@ fn change_traverse<R: Owned>(change: pure fn(edit Traverse) -> R) -> R {
 
 pub fn count_after(choice: Choice) -> Size { narrowing.count_after(@placed, @notes, choice) }
 
-pub fn count_with(position: Position) -> Size {
-  correlation.count_with(catalog.units, @traverse.stations, @traverse.open_index, position)
+pub fn position_counts() -> List<Int> {
+  correlation.position_counts(catalog.units, @traverse.stations, @traverse.open_index)
 }
 
 pub fn set_packed(tool: Tool, is_packed: Bool) {

@@ -21,11 +21,19 @@ pub fn evidence_at_each(units: [Unit], stations: [Station]) -> List<Evidence> {
   List.filled_by(stations.size, at => gather(units, stations, forward, back, at))
 }
 
-// The number that's printed beside a choice of position.
-pub fn count_with(units: [Unit], stations: [Station], at: Int, position: Position) -> Size {
+// The number that's printed beside each choice of position, in the order of Position.all.
+pub fn position_counts(units: [Unit], stations: [Station], at: Int) -> List<Int> {
+  require 0 <= at < stations.size
+
+  (forward, back) = (sweep_forward(units, stations), sweep_back(units, stations))
   var supposed: List<Station> = stations
-  supposed[at].position = position
-  evidence_at(units, supposed, at).candidates(units).size
+  var counts = List<Int>()
+  for position in Position.all {
+    supposed[at].position = position
+    counts.push(gather(units, supposed, forward, back, at).candidates(units).size)
+  }
+
+  counts
 }
 
 fn gather(units: [Unit], stations: [Station], forward: Sweep, back: Sweep, at: Int) -> Evidence {

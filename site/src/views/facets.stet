@@ -32,6 +32,7 @@ pub view Facets() {
 }
 
 view PositionFacet(station: Station, against: Int) {
+  live counts = notebook.position_counts()
   live is_suspect = notebook.rechecks
     .flat_map(recheck => recheck.observations)
     .any(observation => observation is :position(tie) and tie.station == station.number)
@@ -53,7 +54,7 @@ view PositionFacet(station: Station, against: Int) {
       <Option
         group="position"
         label={position.label}
-        count={notebook.count_with(position)}
+        count={@counts[Int(position)]}
         is_chosen={station.position == position}
         is_blank={position == :unknown}
         on.choose={notebook.set_position(position, against)}
