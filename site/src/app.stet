@@ -18,11 +18,7 @@ view Page() {
   task keep_her_place {
     restart on @is_away
 
-    if @is_away {
-      @has_been_away = true
-    } else if @has_been_away {
-      await restore_focus()
-    }
+    if @is_away { @has_been_away = true } else if @has_been_away { await restore_focus() }
   }
 
   <Hatchings/>
@@ -31,5 +27,9 @@ view Page() {
 
   // The register stays behind a sheet or the log, so that she comes back to it as she left it.
   <div hidden={@is_away}><Register/></div>
-  if @opened is some(code) { <SheetScreen key={code} code={code}/> } else if @is_away { <LogScreen/> }
+  if @opened is some(code) {
+    <SheetScreen key={code} code={code}/>
+  } else if @is_away {
+    <LogScreen/>
+  }
 }

@@ -7,16 +7,84 @@ import ./position { Position, converse }
 import ./traverse { Station }
 import ./unit { Unit }
 
+part proofs/correlation
+
 // For each station, the levels of some of its units.
 type Sweep = List<List<Int>>
 
+// Whether the levels give each station a unit that fits its observations, with all positions
+// holding.
+spec fn is_assignment(units: [Unit], stations: [Station], levels: [Int]) -> Bool {
+  levels.size == stations.size
+    and (every at, level in levels {
+      0 <= level < units.size and fits(units[level], stations[at].notes)
+    })
+    and every at in 1..levels.size {
+      stations[at].position.holds(units, levels[at], levels[at - 1])
+    }
+}
+
+// The worst harm would be for true positions to rule out the unit that she stood on.
+pub proof fn every_assignment_is_kept(units: [Unit], stations: [Station], levels: [Int], at: Int) {
+  require is_assignment(units, stations, levels) and 0 <= at < stations.size
+  require units.all_distinct(unit => unit.code)
+  claim evidence_at(units, stations, at).candidates(units).has(units[levels[at]])
+
+  an_assignment_fits_earlier(units, stations, levels, at)
+  an_assignment_fits_later(units, stations, levels, at)
+}
+
+// By the last claim, something fits at every station if there's an assignment, and by this one,
+// only then.
+pub proof fn every_candidate_has_an_assignment(
+  units: [Unit],
+  stations: [Station],
+  at: Int,
+  level: Int,
+) {
+  require 0 <= at < stations.size and 0 <= level < units.size
+  require units.all_distinct(unit => unit.code)
+  require every i in 0..stations.size {
+    not evidence_at(units, stations, i).candidates(units).is_empty()
+  }
+
+  require evidence_at(units, stations, at).candidates(units).has(units[level])
+
+  spec levels = assignment_through(units, stations, at, level)
+  claim is_assignment(units, stations, levels) and levels[at] == level
+
+  prove every i in 0..stations.size {
+    any_fits_earlier(units, stations, i) and any_fits_later(units, stations, i)
+  } by {
+    prove units.has(evidence_at(units, stations, i).candidates(units)[0])
+  }
+
+  the_way_back_holds(units, stations, at, level)
+  the_way_on_holds(units, stations, at, level)
+}
+
 pub fn evidence_at(units: [Unit], stations: [Station], at: Int) -> Evidence {
   require 0 <= at < stations.size
+  claim is_evidence_at(units, stations, at, result)
 
-  gather(units, stations, sweep_forward(units, stations), sweep_back(units, stations), at)
+  (forward, back) = (sweep_forward(units, stations), sweep_back(units, stations))
+  evidence = gather(units, stations, forward, back, at)
+  prove every level, unit in units {
+    if units.all_distinct(other => other.code) {
+      evidence.fits(unit)
+        == (fits_earlier(units, stations, at, level) and fits_later(units, stations, at, level))
+    }
+  } by {
+    the_sweeps_meet(units, stations, forward, back, at, level)
+  }
+
+  evidence
 }
 
 pub fn evidence_at_each(units: [Unit], stations: [Station]) -> List<Evidence> {
+  claim result.size == stations.size
+  claim every at, evidence in result { evidence == evidence_at(units, stations, at) }
+
   (forward, back) = (sweep_forward(units, stations), sweep_back(units, stations))
   List.filled_by(stations.size, at => gather(units, stations, forward, back, at))
 }
@@ -37,6 +105,17 @@ pub fn position_counts(units: [Unit], stations: [Station], at: Int) -> List<Int>
 }
 
 fn gather(units: [Unit], stations: [Station], forward: Sweep, back: Sweep, at: Int) -> Evidence {
+  require 0 <= at < stations.size and forward.size == stations.size and back.size == stations.size
+  claim if units.all_distinct(unit => unit.code) {
+    every level, unit in units {
+      result.fits(unit)
+        == (fits(unit, stations[at].notes)
+          and (at == 0 or allows(units, stations[at].position, forward[at - 1], level))
+          and (at + 1 == stations.size
+            or allows(units, converse(stations[at + 1].position), back[at + 1], level)))
+    }
+  }
+
   here = stations[at]
   var ties = List<Tie>()
   if at > 0 and here.position != :unknown {
@@ -61,8 +140,14 @@ fn tie(later: Station, earlier: Station, take codes: List<Text>) -> Tie {
 
 // The candidates that each station would have if the following station's position were Not known.
 fn sweep_forward(units: [Unit], stations: [Station]) -> Sweep {
+  claim result.size == stations.size
+  claim every at, levels in result { lists_earlier_fits(units, stations, at, levels) }
+
   var left: Sweep = []
-  for station in stations {
+  for at, station in stations {
+    invariant left.size == at
+    invariant every i, levels in left { lists_earlier_fits(units, stations, i, levels) }
+
     left.push(levels_left(units, station.notes, station.position, left.last() else []))
   }
 
@@ -71,8 +156,14 @@ fn sweep_forward(units: [Unit], stations: [Station]) -> Sweep {
 
 // The candidates that each station would have if its own position were Not known.
 fn sweep_back(units: [Unit], stations: [Station]) -> Sweep {
+  claim result.size == stations.size
+  claim every at, levels in result { lists_later_fits(units, stations, at, levels) }
+
   var left: Sweep = List.filled(stations.size, List<Int>())
   for at, station in reverse stations {
+    invariant left.size == stations.size
+    invariant every i in at + 1..left.size { lists_later_fits(units, stations, i, left[i]) }
+
     left[at] = if stations.get(at + 1) is some(next) {
       levels_left(units, station.notes, converse(next.position), left[at + 1])
     } else {
@@ -84,6 +175,13 @@ fn sweep_back(units: [Unit], stations: [Station]) -> Sweep {
 }
 
 fn levels_left(units: [Unit], notes: Notes, position: Position, others: [Int]) -> List<Int> {
+  claim every level: Int {
+    result.has(level)
+      == (0 <= level < units.size
+        and fits(units[level], notes)
+        and allows(units, position, others, level))
+  }
+
   var levels = List<Int>()
   for level, unit in units {
     if fits(unit, notes) and allows(units, position, others, level) { levels.push(level) }
@@ -93,6 +191,12 @@ fn levels_left(units: [Unit], notes: Notes, position: Position, others: [Int]) -
 }
 
 fn allowed_codes(units: [Unit], position: Position, others: [Int]) -> List<Text> {
+  claim if units.all_distinct(unit => unit.code) {
+    every level, unit in units {
+      result.has(unit.code) == allows(units, position, others, level)
+    }
+  }
+
   var codes = List<Text>()
   for level, unit in units {
     if allows(units, position, others, level) { codes.push(unit.code) }
