@@ -1,10 +1,10 @@
 // How the stations of a traverse narrow each other. What reaches a station from one side doesn't
 // depend on the other side, so one sweep each way does for them all.
-import ./evidence { Evidence, Tie }
-import ./narrowing { fits }
-import ./notes { Notes }
+import ./evidence { Evidence, Observation, Tie }
+import ./narrowing { count_after, fits }
+import ./notes { Choice, Notes }
 import ./position { Position, converse }
-import ./traverse { Station }
+import ./traverse { Station, Traverse, changes_only, is_withdrawal }
 import ./unit { Unit }
 
 part proofs/correlation
@@ -63,9 +63,83 @@ pub proof fn every_candidate_has_an_assignment(
   the_way_on_holds(units, stations, at, level)
 }
 
+// Each count is worked out before the press. These say that it's what the traverse gives afterward.
+pub proof fn a_choice_shows_its_count(
+  units: [Unit],
+  before: Traverse,
+  after: Traverse,
+  choice: Choice,
+) {
+  spec at = before.open_index
+
+  require changes_only(before, after, before.stations[at].number, it => Station {
+    ..it,
+    notes: it.notes.after(choice),
+  })
+
+  spec evidence = evidence_at(units, before.stations, at)
+  claim count_after(evidence.placed(units), evidence.notes, choice)
+    == evidence_at(units, after.stations, at).candidates(units).size
+
+  what_reaches_a_station_stays(units, before.stations, after.stations, at)
+}
+
+pub proof fn a_position_shows_its_count(
+  units: [Unit],
+  before: Traverse,
+  after: Traverse,
+  position: Position,
+) {
+  spec at = before.open_index
+
+  require changes_only(before, after, before.stations[at].number, it => Station { ..it, position })
+
+  claim position_counts(units, before.stations, at)[Int(position)]
+    == evidence_at(units, after.stations, at).candidates(units).size
+
+  what_reaches_a_station_stays(units, before.stations, after.stations, at)
+  prove after.stations == supposing(before.stations, at, position)
+}
+
+pub proof fn a_withdrawal_shows_its_units(
+  units: [Unit],
+  before: Traverse,
+  after: Traverse,
+  doubted: [Observation],
+) {
+  spec at = before.open_index
+  spec evidence = evidence_at(units, before.stations, at)
+
+  require every observation in doubted { evidence.observations().has(observation) }
+  require is_withdrawal(before, after, before.stations[at].number, doubted)
+
+  claim evidence.without(doubted) == evidence_at(units, after.stations, at)
+
+  what_reaches_a_station_stays(units, before.stations, after.stations, at)
+  (forward, back) = (sweep_forward(units, before.stations), sweep_back(units, before.stations))
+  prove evidence_at(units, after.stations, at) == gather(units, after.stations, forward, back, at)
+  withdrawn_positions_leave_no_ties(
+    units, before.stations, after.stations, forward, back, at, doubted,
+  )
+}
+
 pub fn evidence_at(units: [Unit], stations: [Station], at: Int) -> Evidence {
   require 0 <= at < stations.size
   claim is_evidence_at(units, stations, at, result)
+  claim result.notes == stations[at].notes
+
+  // Only its own position and the following station's bear on it, and neither counts twice.
+  claim every tie in result.ties {
+    any i in max(at, 1)..min(at + 2, stations.size) {
+      tie.station == stations[i].number
+        and tie.against == stations[i - 1].number
+        and tie.position == stations[i].position
+    }
+  }
+
+  claim if stations.all_distinct(station => station.number) {
+    result.ties.all_distinct(tie => tie.station)
+  }
 
   (forward, back) = (sweep_forward(units, stations), sweep_back(units, stations))
   evidence = gather(units, stations, forward, back, at)
@@ -94,14 +168,15 @@ pub fn position_counts(units: [Unit], stations: [Station], at: Int) -> List<Int>
   require 0 <= at < stations.size
 
   (forward, back) = (sweep_forward(units, stations), sweep_back(units, stations))
-  var supposed: List<Station> = stations
-  var counts = List<Int>()
-  for position in Position.all {
-    supposed[at].position = position
-    counts.push(gather(units, supposed, forward, back, at).candidates(units).size)
-  }
+  Position.all.map(
+    position => gather(units, supposing(copy stations, at, position), forward, back, at)
+      .candidates(units).size
+  )
+}
 
-  counts
+fn supposing(take stations: List<Station>, at: Int, position: Position) -> List<Station> {
+  stations[at].position = position
+  stations
 }
 
 fn gather(units: [Unit], stations: [Station], forward: Sweep, back: Sweep, at: Int) -> Evidence {
@@ -142,6 +217,9 @@ fn tie(later: Station, earlier: Station, take codes: List<Text>) -> Tie {
 fn sweep_forward(units: [Unit], stations: [Station]) -> Sweep {
   claim result.size == stations.size
   claim every at, levels in result { lists_earlier_fits(units, stations, at, levels) }
+  claim every at, station in stations {
+    result[at] == levels_left(units, station.notes, station.position, result.get(at - 1) else [])
+  }
 
   var left: Sweep = []
   for at, station in stations {
@@ -158,6 +236,14 @@ fn sweep_forward(units: [Unit], stations: [Station]) -> Sweep {
 fn sweep_back(units: [Unit], stations: [Station]) -> Sweep {
   claim result.size == stations.size
   claim every at, levels in result { lists_later_fits(units, stations, at, levels) }
+  claim every at, station in stations {
+    result[at]
+      == if stations.get(at + 1) is some(next) {
+        levels_left(units, station.notes, converse(next.position), result[at + 1])
+      } else {
+        levels_left(units, station.notes, :unknown, [])
+      }
+  }
 
   var left: Sweep = List.filled(stations.size, List<Int>())
   for at, station in reverse stations {

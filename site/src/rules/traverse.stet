@@ -99,23 +99,7 @@ pub fn Traverse.choose(edit self, number: Int, choice: Choice) {
 
 // Withdraws readings that were made at that station, and positions that bear on it.
 pub fn Traverse.withdraw(edit self, number: Int, doubted: [Observation]) {
-  spec before = old @stations
-  claim @open_index == old @open_index and @stations.size == before.size
-  claim every i, was in before {
-    @stations[i] == Station {
-      ..was,
-      notes: if was.number == number {
-        was.notes.without(readings_among(doubted))
-      } else {
-        was.notes
-      },
-      position: if i > 0 and names_position(doubted, was, before[i - 1]) {
-        :unknown
-      } else {
-        was.position
-      },
-    }
-  }
+  claim is_withdrawal(old self, self, number, doubted)
 
   for observation in doubted {
     if observation is :position(tie) { @set_position(tie.station, tie.against, :unknown) }
@@ -123,6 +107,32 @@ pub fn Traverse.withdraw(edit self, number: Int, doubted: [Observation]) {
 
   at = @index_of(number) else return
   @stations[at].notes = @stations[at].notes.without(readings_among(doubted))
+}
+
+pub spec fn is_withdrawal(
+  before: Traverse,
+  after: Traverse,
+  number: Int,
+  doubted: [Observation],
+) -> Bool {
+  after.open_index == before.open_index
+    and after.stations.size == before.stations.size
+    and doubted.size <= Size.max_items()
+    and every i, was in before.stations {
+      after.stations[i] == Station {
+        ..was,
+        notes: if was.number == number {
+          was.notes.without(readings_among(doubted))
+        } else {
+          was.notes
+        },
+        position: if i > 0 and names_position(doubted, was, before.stations[i - 1]) {
+          :unknown
+        } else {
+          was.position
+        },
+      }
+    }
 }
 
 spec fn names_position(observations: [Observation], later: Station, earlier: Station) -> Bool {
@@ -168,7 +178,7 @@ pub fn Traverse.start_over(edit self, number: Int) {
 }
 
 // The station with that number has had the change, and all else is as it was.
-spec fn changes_only(
+pub spec fn changes_only(
   before: Traverse,
   after: Traverse,
   number: Int,

@@ -164,3 +164,52 @@ proof fn the_way_on_holds(units: [Unit], stations: [Station], at: Int, level: In
     fits_later(units, stations, i, way_on(units, stations, at, level, i))
   }
 }
+
+// What the sweeps bring to a station depends on neither its notes nor the two positions beside it.
+proof fn what_reaches_a_station_stays(units: [Unit], before: [Station], after: [Station], at: Int) {
+  require 0 <= at < before.size and after.size == before.size
+  require every i in 0..at { after[i] == before[i] }
+  require every i in at + 1..before.size {
+    after[i].notes == before[i].notes and (i == at + 1 or after[i].position == before[i].position)
+  }
+
+  claim at == 0 or sweep_forward(units, after)[at - 1] == sweep_forward(units, before)[at - 1]
+  claim at + 1 == before.size
+    or sweep_back(units, after)[at + 1] == sweep_back(units, before)[at + 1]
+
+  prove every i in 0..at {
+    sweep_forward(units, after)[i] == sweep_forward(units, before)[i]
+  }
+
+  prove every i in at + 1..before.size {
+    sweep_back(units, after)[i] == sweep_back(units, before)[i]
+  }
+}
+
+proof fn withdrawn_positions_leave_no_ties(
+  units: [Unit],
+  before: [Station],
+  after: [Station],
+  forward: Sweep,
+  back: Sweep,
+  at: Int,
+  doubted: [Observation],
+) {
+  require 0 <= at < before.size and after.size == before.size
+  require forward.size == before.size and back.size == before.size
+  require every i, was in before {
+    after[i].number == was.number
+      and (after[i].position == was.position or after[i].position == :unknown)
+  }
+
+  require at + 1 == before.size or before[at].number < before[at + 1].number
+
+  spec evidence = gather(units, before, forward, back, at)
+
+  require every tie in evidence.ties {
+    doubted.has(:position(tie))
+      == (after[if tie.station == before[at].number { at } else { at + 1 }].position == :unknown)
+  }
+
+  claim gather(units, after, forward, back, at).ties == evidence.without(doubted).ties
+}

@@ -37,8 +37,20 @@ proof fn fits_only_with_the_same_conflicts(evidence: Evidence, miss: Unit, unit:
   if evidence.without(evidence.against(miss)).fits(unit) {
     prove every observation in evidence.observations() {
       evidence.rules_out(observation, miss) or not evidence.rules_out(observation, unit)
+    } by {
+      what_is_not_withdrawn_still_counts(evidence, evidence.against(miss), observation, unit)
     }
   }
+}
+
+proof fn what_is_not_withdrawn_still_counts(
+  evidence: Evidence,
+  doubted: [Observation],
+  kept: Observation,
+  unit: Unit,
+) {
+  require evidence.observations().has(kept) and evidence.without(doubted).fits(unit)
+  claim doubted.has(kept) or not evidence.rules_out(kept, unit)
 }
 
 proof fn filter_twice(units: [Unit], wide: fn(Unit) -> Bool, narrow: fn(Unit) -> Bool) {
