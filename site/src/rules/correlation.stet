@@ -143,6 +143,8 @@ pub fn evidence_at(units: [Unit], stations: [Station], at: Int) -> Evidence {
 
   (forward, back) = (sweep_forward(units, stations), sweep_back(units, stations))
   evidence = gather(units, stations, forward, back, at)
+
+  // The two sweeps meet here: a unit fits just when both of them keep it.
   prove every level, unit in units {
     if units.all_distinct(other => other.code) {
       evidence.fits(unit)
@@ -247,7 +249,6 @@ fn sweep_back(units: [Unit], stations: [Station]) -> Sweep {
 
   var left: Sweep = List.filled(stations.size, List<Int>())
   for at, station in reverse stations {
-    invariant left.size == stations.size
     invariant every i in at + 1..left.size { lists_later_fits(units, stations, i, left[i]) }
 
     left[at] = if stations.get(at + 1) is some(next) {

@@ -17,6 +17,8 @@ pub fn near_misses(units: [Unit], evidence: Evidence) -> List<Unit> {
 
   nearest = units.min_by(unit => evidence.against(unit).size) else return []
   fewest = evidence.against(nearest).size
+
+  // Being no farther than any other unit is being as near as the nearest.
   prove every unit in units {
     is_near_miss(units, evidence, unit) == (fewest > 0 and evidence.against(unit).size == fewest)
   }
