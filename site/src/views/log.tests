@@ -92,7 +92,7 @@ test "by keyboard, Back returns to the log's link, and a row opens its station" 
   tab.press("enter")
   tab.press_in(css(".row-link", text: "Station 1"), "tab")
   tab.press("enter")
-  expect tab.is_focused("Open station") and tab.value("Open station") == "2"
+  expect tab.is_focused(css("#stations h2", text: "Station 2"))
 }
 
 test "a row opens its station even during practice" {

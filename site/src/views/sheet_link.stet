@@ -20,7 +20,7 @@ pub view LogLink(children: view(), ...a) {
   <a id="link-log" href={links.log()} on.click={@opener = "#link-log"} ...>children()</a>
 }
 
-// Leaves the log for the register, with the focus on the control that names the open station.
+// Leaves the log for the register, with the focus on the open station's heading.
 pub fn return_to_station() {
   @opener = "#open-station"
   router.return_to(links.register())

@@ -9,7 +9,7 @@ section {
   background: var(--card);
 }
 
-h2 { min-width: 6.5rem; font-size: 1.3rem; }
+h2 { min-width: 6.5rem; font-size: 1.3rem; outline: none; }
 label { display: flex; flex: 1 1 14rem; align-items: center; gap: 0.5rem; min-width: 0; margin: 0; }
 .naming { flex-grow: 2; }
 select, input { flex: 1; width: 0; min-width: 0; max-width: none; text-overflow: ellipsis; }

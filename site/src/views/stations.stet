@@ -5,11 +5,10 @@ import ./sheet_link { LogLink }
 
 pub view Stations(open: Station) {
   <section id="stations" aria-label="Stations">
-    <h2>"Station {open.number}"</h2>
+    <h2 id="open-station" tabindex="-1" aria-live="polite">"Station {open.number}"</h2>
     <label>
       "Open"
       <select
-        id="open-station"
         aria-label="Open station"
         value={open.number}
         on.change={notebook.open_station(value)}

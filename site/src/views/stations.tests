@@ -46,7 +46,8 @@ test "the keyboard adds, opens and removes stations, and keeps its place" {
   tab.press("enter")
   tab.press("tab")
   tab.press("enter")
-  expect listed(tab) == ["Station 1", "Station 2"] and tab.is_focused("Open station")
+  expect listed(tab) == ["Station 1", "Station 2"] and tab.is_focused(css("#stations h2"))
+  tab.press("tab")
   tab.press("up")
   expect heading(tab) == "Station 1" and tab.is_focused("Open station")
 }
