@@ -13,9 +13,9 @@ dl {
 dl > div { display: block; }
 dd { margin: 0; --caveat-size: 0.8rem; }
 
-/* A warning is given the width that the other facts can spare, so that the sheet prints on one page. */
+/* A warning or a list of reasons is given the width that the other facts can spare, so that the sheet prints on one page. */
 @media print, (width >= 52rem) {
-  dl:has(:global(.caveat)) { grid-template-columns: repeat(3, minmax(max-content, 1fr)) auto; }
+  dl:has(:global(.caveat), .danger) { grid-template-columns: repeat(3, minmax(max-content, 1fr)) auto; }
 }
 
 .body { display: grid; grid-template-columns: minmax(0, 2fr) minmax(0, 3fr); gap: 1.5rem 2.5rem; }

@@ -1,7 +1,9 @@
+import json
 import test_tabs { BrowserTab, css, open_tab, role }
-import ../model { Model }
+import ../model { Model, Stop }
 import ../rules/field_tests { Reading }
 import ../steps { add_station, observe, pick, shown }
+import ../walks { traverse_of }
 
 with test_tabs
 
@@ -159,6 +161,25 @@ test "a sheet that's singled out by position, and in doubt, prints on one page" 
   tab.set_printing(true)
   expect tab.has_text(css("dl"), "by position") and tab.is_visible(css("dd .caveat"))
   expect tab.bounding_box(css("article")).height <= 980
+}
+
+test "a sheet that's ruled out by both positions and several readings prints on one page" {
+  set_time_limit(120s)
+  coal = Model {
+    readings: [:black, :very_fine, :thin_beds, :plants, :no_fizz, :firm, :blocky, :no_pull],
+  }
+
+  var traverse =
+    traverse_of([Stop { notes: coal }] + List.filled(2, Stop { notes: coal, position: :same }))
+  traverse.open(2)
+  tab = open_tab("/")
+  tab.store(:local, "traverse", json.encode(traverse))
+  tab.resize(718, 980)
+  tab.set_printing(true)
+  for unit in catalog.units.filter(unit => unit.code != "Cc") {
+    expect verdict_on(tab, unit.code).ends_with("station 2's position and station 3's position")
+    expect tab.bounding_box(css("article")).height <= 980
+  }
 }
 
 test "a unit opens from the section too" {
