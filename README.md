@@ -10,15 +10,18 @@ and its rocks are invented. It's written in Stet, whose pages are experimental, 
   leaves. Untick any kit that you lack, and mark the surface as weathered if it is.
 - Open a unit, from the list or the cross-section, for its survey sheet. That has a hatched column, the
   units above and below, and how to tell it from its closest lookalike.
+- At the next outcrop, press **Next station** and note its **Position** against the last. That narrows both.
+  **Traverse log** lists all your stations, to print or to open.
 - With no rock to hand, press **Try a practice outcrop**. The page describes what each test shows, and
   you name the readings. Its answer says where you went wrong.
 
-Your observations, kit and practice outcrop are kept in the browser, and shared by its tabs. Practice has
+Your traverse, kit and practice outcrop are kept in the browser, and shared by its tabs. Practice has
 observations of its own, and yours are back when it ends. Starting over clears those that are showing, and
-leaving a practice outcrop clears its own. Either can be undone for ten seconds, until you note something new.
+leaving a practice outcrop clears its own. These, Remove station and New traverse can be undone for ten
+seconds, until you note something new.
 
     stet run --watch    # serves the page, and needs Node 22.15 or later
-    stet test           # some tests need Chromium
+    stet test --scripts # some tests need Chromium
     stet prove
     stet release        # writes the site to site/dist
 
@@ -74,16 +77,28 @@ These must always hold along a traverse.
 
 These are proved for any catalog and any observations, about the functions in site/src/rules.
 
-- **What's ruled out.** A unit is a candidate exactly when no observation but None found disagrees with its
-  record. A test with no record never eliminates it, a variable unit matches every value in its range, and
-  color eliminates nothing on a weathered surface. Each candidate is listed once, in the order of the column.
+- **What's ruled out.** A unit is a candidate exactly when the positions allow it, and no reading but None
+  found disagrees with its record. A test with no record never eliminates it, a variable unit matches every
+  value in its range, and color eliminates nothing on a weathered surface. Each candidate is listed once, in
+  the order of the column.
 - **None found** leaves exactly the units that leaving fossils untried does. It's never a reason against
   a unit, or something to recheck.
 - **The true unit isn't lost.** A candidate stays one after any reading that it can give, after None
   found, after a reading is withdrawn, and after the surface is marked as weathered.
-- **Doubts.** A candidate has just the doubts described above, each once, and a unit that's ruled out has
-  none. If a candidate has none, all that you noted is in its record, apart from a weathered color.
-- **Counts.** The count for each choice in the facets is the number of candidates that choosing it gives.
+- **Doubts.** A candidate has just the doubts described above, each once, and a unit that a reading rules
+  out has none. If a candidate has none, every reading that you noted is in its record, apart from a weathered color.
+- **Along a traverse,** any way of giving each station a unit that fits its readings, with all positions holding,
+  uses only candidates. If something fits at every station, each candidate belongs to such an assignment.
+  So if there's none, nothing fits at some station. This takes it that no two units share a code.
+  The rule that gives the log its candidates agrees with the register's.
+- **Counts.** The count for each choice in the facets, Position too, is the number of candidates that the
+  station has once the choice is made and the whole traverse is worked out again.
+- **Stations stay apart.** A choice, a position, a label or Start over changes just what it should, at just its
+  own station. A withdrawal changes only that station's readings, and the positions that it names.
+  There are 1 to 100 stations, their numbers rise, and the first has no position. Adding one changes no other,
+  and is refused only at 100. Removing one changes just the following position, which becomes Not known.
+- **A position stays between its two stations.** It's noted only while they're neighbors, no removal leaves
+  it against another, and it's a reason against a unit only at those two.
 - **Observations stay put.** A choice changes its own test's reading, or the surface, and nothing else,
   whether or not anything fits. Withdrawing readings removes just those. No test has two readings.
   A choice counts as ticked exactly when making it would change nothing.
@@ -95,7 +110,7 @@ These are proved for any catalog and any observations, about the functions in si
 - **When nothing fits,** and only then, there are observations to recheck, unless the catalog is empty.
   Each set of them is exactly what rules out the units listed under it, and no unit is ruled out by
   fewer. Every unit that comes as near is listed, no set is repeated, and those with more units come first.
-- **A Withdraw button's count** is never 0, and withdrawing its readings leaves exactly its units.
+- **A Withdraw button's count** is never 0, and withdrawing its readings and positions leaves exactly its units.
 - **A lookalike** is another unit, and no unit has fewer decisive tests against the first. A test is
   decisive exactly when no result fits both.
 - **A practice outcrop** is of a unit in the catalog, and has one reading for each test. Its record
@@ -106,23 +121,31 @@ Where the proofs stop:
 - No claim covers notebook.stet or the views, which hand the rules your notes and print their answers.
 - The catalog and the tables of tests are taken as written: what's on record, that no unit is entered
   twice, the order of each scale, and which tool a test takes.
+- The claims about a traverse and the code share one definition of which units each position allows. It's
+  proved never to turn the column upside down, and otherwise only tested.
 - A claim is about a call that returns. That nothing panics is only tested.
-- Saved notes come from outside, so they're checked as they're read, and set aside if a test has two readings.
+- What's saved comes from outside, so it's checked as it's read, and set aside if a test has two readings
+  or the stations break the rules above.
 
 These are only tested:
 
 - All that the page draws. The register's rows, counts, reasons, warnings, suggestion and rechecks are
-  compared with a plain model, site/src/model.tests, for generated observations, surfaces and kits. So are
-  every sheet's lookalike and decisive tests. The rest, such as a sheet's verdict, has worked examples.
-- That the list, the advice and the sheet give the same doubts. One view draws them in all three.
+  compared with a plain model, site/src/model.tests, for generated observations, surfaces, kits and traverses.
+  So are the log's results, and every sheet's lookalike and decisive tests.
+  The rest, such as a sheet's verdict, has worked examples.
+- Which units each station lists when no assignment fits the whole traverse, and when a unit is "by position".
+- That the list, the advice, the sheet and the log give the same doubts, and none for a unit that a position
+  rules out. One view draws them in all four.
 - That pressing a choice or a Withdraw button shows as many rows as it said.
 - How ties are broken between tests, and between lookalikes.
 - That the catalog is well formed, that a test other than color parts any two of its units, and that
   with a full kit every path through the advice ends at one unit, if each result keeps some candidate
   and none is None found. After that result, all but at most one are units whose fossils may have been missed.
-- That practice never changes your own observations, and that its answer corrects just what you got wrong.
-- That you come back from a sheet to the register as you left it, and where the focus goes.
+- That practice never changes your traverse, and that its answer corrects just what you got wrong.
+- That you come back from a sheet or the log to the register as you left it, and where the focus goes.
 - Saving, Undo, two tabs at once, fitting a narrow window, and the layout of a printed sheet.
+- That with 100 stations a choice answers at once, and no row of the printed log is split between pages.
+  test/largest_traverse.mjs tries both on the built site.
 
 The page has been tried only in Chromium.
 
@@ -135,6 +158,12 @@ The page has been tried only in Chromium.
 - If you go on from one sheet to another, Back returns the focus to the link by which you left the register.
   It goes to the advice if you came by the cross-section or by an address, or reloaded the sheet.
 - A tie between lookalikes goes to one that could pass in color and grain.
+- Removing a station opens the one before it, or else the new first one, which keeps its number.
+- Undo takes back the last press that cleared or removed something, and reopens that station. The offer lasts
+  while you look at other stations, but not once you add or label one, or another tab changes or opens any.
+- "Noted so far" has the open station's own position, but not the following station's.
+- Practice has no link to the log. If you reach it by its address, opening a station ends practice.
+- The notes that an earlier version saved are left in the browser, but ignored once a traverse is saved.
 
 ## The code
 
@@ -143,5 +172,6 @@ the catalog, notebook.stet has the state, and views/ and drawing/ have what's sh
 
 It uses Stet's look, icons, data table, tabs, toasts and tooltips. It leaves out the dialog, since a
 sheet is a page of its own to link to and print; zoomable and panes, since the drawings and columns fit
-the window; and the combobox, since every choice has to show its count. The candidates are a plain list
+the window; and the combobox, since every choice has to show its count. Stations are opened from a plain
+select and not from tabs, since 100 of those wouldn't fit a phone. The candidates are a plain list
 and not a data table, since they stay in the order of the column and the facets do the filtering.
