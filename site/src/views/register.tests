@@ -127,7 +127,8 @@ fn expect_facets(tab: BrowserTab, stops: [Stop], at: Int) {
 
 fn expect_suggestion(tab: BrowserTab, model: Model, kit: [Tool]) {
   test = model.suggestion(kit) else {
-    expect tab.texts(css("#advice .eyebrow")) == [without_a_test(model.left().size)]
+    alone = Model { ..model, bounds: [] }.left().size
+    expect tab.texts(css("#advice .eyebrow")) == [without_a_test(model.left().size, alone)]
     return
   }
 
@@ -144,10 +145,11 @@ fn expect_suggestion(tab: BrowserTab, model: Model, kit: [Tool]) {
   expect tab.texts(css(".promise")) == [promise]
 }
 
-table without_a_test(remaining: Int) -> Str {
-  0    => "Nothing fits"
-  1    => "One unit fits"
-  else => "No test left"
+table without_a_test(remaining: Int, without_positions: Int) -> Str {
+  0 | _ => "Nothing fits"
+  1 | 1 => "One unit fits"
+  1 | _ => "One unit fits, by position"
+  _ | _ => "No test left"
 }
 
 fn expect_missed_tool(tab: BrowserTab, model: Model, kit: [Tool]) {
