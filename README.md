@@ -11,19 +11,29 @@ and its rocks are invented. It's written in Stet, whose pages are experimental, 
 - Open a unit, from the list or the cross-section, for its survey sheet. That has a hatched column, the
   units above and below, and how to tell it from its closest lookalike.
 - At the next outcrop, press **Next station** and note its **Position** against the last. That narrows both.
-  **Traverse log** lists all your stations, to print or to open.
+  **Insert station** adds one that you missed, before the open one. **Traverse log** lists all your
+  stations, to print or to open.
 - With no rock to hand, press **Try a practice outcrop**. The page describes what each test shows, and
   you name the readings. Its answer says where you went wrong.
 
 Your traverse, kit and practice outcrop are kept in the browser, and shared by its tabs. Practice has
 observations of its own, and yours are back when it ends. Starting over clears those that are showing, and
-leaving a practice outcrop clears its own. These, Remove station and New traverse can be undone for ten
-seconds, until you note something new.
+leaving a practice outcrop clears its own. These, Insert station, Remove station and New traverse can be
+undone for ten seconds, until you note something new.
 
     stet run --watch    # serves the page, and needs Node 22.15 or later
     stet test --scripts # some tests need Chromium
     stet prove
     stet release        # writes the site to site/dist
+
+## An open question for the owner
+
+**What should become of a position when a station is inserted between its two stations?** Say that station 2 is
+Directly above station 1, and station 3 is inserted between them. The other stations are to keep what was noted at
+them. But station 2's position is now against station 3, and a position must only ever be applied between the two
+stations that it was noted between. That rule comes first, so **station 2's position becomes Not known,** as it does
+after a removal. The notice says so, and Undo brings it back. To keep it, a position would have to be able to name a
+station other than the one before.
 
 ## Its rules
 
@@ -45,8 +55,13 @@ The owner has settled these, beyond what SPEC.md says.
 - **Each outcrop is a station** on a traverse, with its own observations, surface and optional label. What an
   earlier version saved becomes station 1. The register and the sheets speak of the open station, by number.
   The traverse and its open station are saved and shared by tabs, and the page says if it can't save or read them.
-  - *Next station* adds an empty one at the end, numbered one more than the last, and opens it. With 100
-    stations it refuses, and says why.
+  - *Next station* adds an empty one at the end, and *Insert station* adds one just before the open station.
+    Either opens it, and numbers it one more than the highest on the traverse. With 100 stations both refuse,
+    and say why.
+  - Nothing is renumbered, so numbers needn't rise. The list of stations, the log, "the station before" and
+    "the following station" all go by the order of the traverse.
+  - An insertion can be undone, and its notice names the new station and the one that it was put before.
+    The other stations keep what you noted at them, but for one position, as the open question above says.
   - *Remove station* removes the open one, unless it's alone. Other numbers stay, and the following station's
     position becomes Not known.
   - *Start over* clears the open station's observations, surface and position, and keeps its label.
@@ -72,6 +87,9 @@ These must always hold along a traverse.
 - Nothing noted or withdrawn at one station changes another's readings or surface, and a position is only ever
   applied between the two stations that you noted it between.
 - The count beside each choice and Withdraw button, positions included, equals what pressing it shows.
+- No two stations share a number, and a station's number never changes.
+- Inserting a station and pressing Undo leaves the traverse exactly as it was.
+- A traverse that was saved before stations could be inserted opens as you left it.
 
 ## What's proved and what's tested
 
