@@ -1,5 +1,6 @@
-// The outcrops that she has visited, in order. A change names its station by number, since another
-// tab may have opened or removed one meanwhile, and does nothing if that station has gone.
+// The outcrops that she has visited, in their order along the ground, which needn't be that of
+// their numbers. A change names its station by number, since another tab may have opened or removed
+// one meanwhile, and does nothing if that station has gone.
 import json { Json }
 import ./evidence { Observation, readings_among }
 import ./notes { Choice, Notes }
@@ -16,10 +17,11 @@ pub data Station {
 
 pub type Traverse { pub readonly stations: List<Station>, pub readonly open_index: Int }
   claim 0 <= @open_index < @stations.size <= max_stations
-  claim @stations[0].number >= 1 and @stations[0].position == :unknown
+  claim @stations[0].position == :unknown
+  claim every station in @stations { station.number >= 1 }
   // allow(slow-guard): a list of over 100 has been refused by now.
   claim every later in 0..@stations.size {
-    every earlier in 0..later { @stations[earlier].number < @stations[later].number }
+    every earlier in 0..later { @stations[earlier].number != @stations[later].number }
   }
 
 pub Traverse is Json
@@ -43,6 +45,15 @@ pub fn Traverse.open(edit self, number: Int) {
   @open_index = @index_of(number) else return
 }
 
+fn Traverse.next_number(self) -> Int {
+  (@stations.map(station => station.number).max() else panic("a traverse is never empty")) + 1
+}
+
+spec fn is_one_above_the_highest(number: Int, stations: [Station]) -> Bool {
+  (every station in stations { station.number < number })
+    and any station in stations { station.number == number - 1 }
+}
+
 // Returns false if the traverse is full.
 pub fn Traverse.add_station(edit self) -> Bool {
   spec before = old @stations
@@ -50,11 +61,11 @@ pub fn Traverse.add_station(edit self) -> Bool {
   claim if not result { self == old self }
   claim if result {
     @stations == before + [Station { number: @open_station().number, notes: Notes() }]
-      and @open_station().number == before[before.size - 1].number + 1
+      and is_one_above_the_highest(@open_station().number, before)
   }
 
   if @stations.size == max_stations { return false }
-  @stations.push(Station { number: @stations[@stations.size - 1].number + 1, notes: Notes() })
+  @stations.push(Station { number: @next_number(), notes: Notes() })
   @open_index = @stations.size - 1
   true
 }

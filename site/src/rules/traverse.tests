@@ -54,9 +54,18 @@ test "a saved traverse reads back, unless it breaks a rule" {
   expect json.try_decode<Traverse>(saved) == climb(2)
   (good, bad) = each(
     (`"number":2`, `"number":1`),
+    (`"number":2`, `"number":0`),
     (`"open_index":1`, `"open_index":2`),
     (`"unknown"`, `"same"`),
     (`["gray"]`, `["gray","red"]`),
   )
   expect json.try_decode<Traverse>(saved.replace(good, bad)) is none
+}
+
+test "numbers needn't rise, and the next is one more than the highest" {
+  saved = json.encode(climb(3)).replace(`"number":2`, `"number":7`)
+  var traverse = json.decode<Traverse>(saved)
+  expect traverse.add_station()
+  expect traverse.stations.map(station => station.number) == [1, 7, 3, 8]
+  expect json.try_decode<Traverse>(saved.replace(`"number":3`, `"number":1`)) is none
 }

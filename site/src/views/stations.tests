@@ -149,3 +149,24 @@ test "the notes that an earlier version saved are station 1, and practice change
   expect ticked(tab) == ["Weathered", "Gray", "Brisk fizz"]
     and tab.value("Label") == "Below the weir"
 }
+
+// This is the text that the page saved before stations could be inserted.
+const earlier_traverse = `{"stations":[`
+  + `{"number":2,"label":"Below the weir","notes":{"readings":["coarse","buff"],"surface":"fresh"},"position":"unknown"},`
+  + `{"number":4,"label":"","notes":{"readings":[],"surface":"weathered"},"position":"unknown"},`
+  + `{"number":5,"label":"","notes":{"readings":["platy"],"surface":"fresh"},"position":"directly_below"}`
+  + `],"open_index":1}`
+
+test "a traverse that an earlier version saved opens as she left it" {
+  tab = open_blank_tab()
+  tab.store(:local, "traverse", earlier_traverse)
+  tab.visit("/")
+  expect trouble(tab) == "" and heading(tab) == "Station 4" and ticked(tab) == ["Weathered"]
+  expect listed(tab) == ["Station 2 · Below the weir", "Station 4", "Station 5"]
+  open_station(tab, 2)
+  expect ticked(tab) == ["Fresh", "Buff", "Coarse"]
+  open_station(tab, 5)
+  expect ticked(tab) == ["Fresh", "Directly below", "Platy"]
+  open_station(tab, 4)
+  expect tab.stored(:local, "traverse") == earlier_traverse
+}

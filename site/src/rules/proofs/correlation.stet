@@ -202,7 +202,7 @@ proof fn withdrawn_positions_leave_no_ties(
       and (after[i].position == was.position or after[i].position == :unknown)
   }
 
-  require at + 1 == before.size or before[at].number < before[at + 1].number
+  require at + 1 == before.size or before[at].number != before[at + 1].number
 
   spec evidence = gather(units, before, forward, back, at)
 
