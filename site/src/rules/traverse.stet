@@ -70,6 +70,50 @@ pub fn Traverse.add_station(edit self) -> Bool {
   true
 }
 
+pub type Insertion = inserted(number: Int, has_cleared_position: Bool) | full | no_such_station
+
+// Adds an empty station just before that one, and opens it. The one that's pushed along loses its
+// position, since she didn't note that against the new station.
+pub fn Traverse.insert_before(edit self, number: Int) -> Insertion {
+  spec before = old @stations
+  claim (result == :full) == (before.size == 100)
+  claim if result is not :inserted(_, _) { self == old self }
+  claim if before.all(station => station.number != number) { self == old self }
+  claim every place, pushed in before {
+    if pushed.number == number and before.size < 100 {
+      @open_index == place
+        and @stations.size == before.size + 1
+        and is_one_above_the_highest(@stations[place].number, before)
+        and result == :inserted(@stations[place].number, pushed.position != :unknown)
+        and @stations[place] == Station { number: @stations[place].number, notes: Notes() }
+        and @stations[place + 1] == Station { ..pushed, position: :unknown }
+        and every i, was in before {
+          i == place or @stations[if i < place { i } else { i + 1 }] == was
+        }
+    }
+  }
+
+  claim no_position_strays(before, @stations)
+
+  if @stations.size == max_stations { return :full }
+  at = @index_of(number) else return :no_such_station
+  new_number = @next_number()
+  had_position = @stations[at].position != :unknown
+  @stations[at].position = :unknown
+  @stations.insert(at, Station { number: new_number, notes: Notes() })
+  @open_index = at
+  :inserted(new_number, had_position)
+}
+
+// The harm would be for a position to come to lie against a station that it wasn't noted against.
+spec fn no_position_strays(before: [Station], after: [Station]) -> Bool {
+  every i in 1..after.size {
+    after[i].position == :unknown or any was in 1..before.size {
+      before[was] == after[i] and before[was - 1].number == after[i - 1].number
+    }
+  }
+}
+
 // Opens the station before the one that's removed, or else the first.
 pub fn Traverse.remove(edit self, number: Int) {
   spec before = old @stations
@@ -87,12 +131,7 @@ pub fn Traverse.remove(edit self, number: Int) {
     }
   }
 
-  // The harm would be for a position to come to lie against a station that it wasn't noted against.
-  claim every i in 1..@stations.size {
-    @stations[i].position == :unknown or any was in 1..before.size {
-      before[was] == @stations[i] and before[was - 1].number == @stations[i - 1].number
-    }
-  }
+  claim no_position_strays(before, @stations)
 
   at = @index_of(number) else return
   if @stations.size == 1 { return }

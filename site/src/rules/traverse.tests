@@ -49,6 +49,30 @@ test "a tab that hasn't heard of a removal can't note anything at the wrong stat
   expect traverse == before
 }
 
+test "insertion keeps the other numbers, and forgets just the position that it comes between" {
+  var traverse = climb(4)
+  expect traverse.insert_before(3) == :inserted(5, true) and traverse.open_station().number == 5
+  expect outline(traverse)
+    == [(1, :unknown), (2, :directly_above), (5, :unknown), (3, :unknown), (4, :directly_above)]
+  expect traverse.insert_before(1) == :inserted(6, false) and traverse.open_index == 0
+  expect traverse.stations[1..3] == climb(2).stations
+}
+
+test "insertion is refused at 100 stations, and changes nothing" {
+  var traverse = climb(100)
+  expect traverse.insert_before(50) == :full and traverse == climb(100)
+}
+
+test "a tab that hasn't heard of a change can't insert or note a position at the wrong place" {
+  var traverse = climb(3)
+  traverse.remove(3)
+  expect traverse.insert_before(3) == :no_such_station and traverse.stations == climb(2).stations
+  expect traverse.insert_before(2) == :inserted(3, true)
+  before = copy traverse
+  traverse.set_position(2, 1, :same)
+  expect traverse == before
+}
+
 test "a saved traverse reads back, unless it breaks a rule" {
   saved = json.encode(climb(2))
   expect json.try_decode<Traverse>(saved) == climb(2)
