@@ -94,14 +94,31 @@ pub fn open_station(number: Int) {
 }
 
 pub fn add_station() {
-  if change_traverse(it => it.add_station()) {
-    offer_undo.stop()
-  } else {
-    toasts.show(
-      "A traverse holds at most {max_stations} stations. Remove one, or begin a new traverse.",
-      kind: :warning,
-    )
+  if change_traverse(it => it.add_station()) { offer_undo.stop() } else { say_traverse_is_full() }
+}
+
+pub fn insert_station() {
+  number = @open_number
+  (before, insertion) = change_traverse(it => {
+    was = copy it
+    (was, it.insert_before(number))
+  })
+
+  match insertion {
+    :inserted(new_number, has_cleared_position) => {
+      loss = if has_cleared_position { ", whose position is now Not known" } else { "" }
+      offer_undo("Station {new_number} inserted before station {number}{loss}", :own(before))
+    }
+    :full => say_traverse_is_full()
+    :no_such_station => {}
   }
+}
+
+fn say_traverse_is_full() {
+  toasts.show(
+    "A traverse holds at most {max_stations} stations. Remove one, or begin a new traverse.",
+    kind: :warning,
+  )
 }
 
 pub fn remove_station() {

@@ -20,6 +20,11 @@ select, input { flex: 1; width: 0; min-width: 0; max-width: none; text-overflow:
   .row > * { min-height: 2.5rem; }
 }
 
+@media (width < 40rem) {
+  .row { flex-basis: 100%; }
+  .row > * { flex: 1 1 30%; }
+}
+
 @media (width < 32rem) {
-  .row > * { flex: 1 1 40%; }
+  .row > * { flex-basis: 40%; }
 }

@@ -1,4 +1,4 @@
-// The controls that open, label, add and remove the stations of her traverse.
+// The controls that open, label, add, insert and remove the stations of her traverse.
 import ../notebook
 import ../rules/traverse { Station }
 import ./sheet_link { LogLink }
@@ -29,6 +29,7 @@ pub view Stations(open: Station) {
     </label>
     <div class="row">
       <button class="small" on.click={notebook.add_station()}>"Next station"</button>
+      <button class="small" on.click={notebook.insert_station()}>"Insert station"</button>
 
       // Each station has its own button, so that a double click can't remove two.
       <button

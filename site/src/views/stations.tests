@@ -44,7 +44,7 @@ test "the keyboard adds, opens and removes stations, and keeps its place" {
   tab = open_tab("/")
   tab.press_in("Next station", "enter")
   tab.press("enter")
-  tab.press("tab")
+  for _ in 0..2 { tab.press("tab") }
   tab.press("enter")
   expect listed(tab) == ["Station 1", "Station 2"] and tab.is_focused(css("#stations h2"))
   tab.press("tab")
@@ -83,7 +83,7 @@ test "New traverse can be undone, even after a second press" {
 test "Undo goes away once it would erase a new station or label, from this tab or another" {
   tabs = [open_tab("/"), open_tab("/")]
   tabs[0].click("Next station")
-  tabs[0].click(each("Remove station", "New traverse"))
+  tabs[0].click(each("Insert station", "Remove station", "New traverse"))
   expect tabs[0].is_visible("Undo")
   writer = tabs[each(0, 1)]
   if each(false, true) { writer.click("Next station") } else { writer.type("Label", "Ford") }

@@ -1,0 +1,207 @@
+// Inserting a station that she missed, as the page shows it.
+import json
+import test_tabs { BrowserTab, css, open_tab }
+import ../model { Stop }
+import ../steps { add_station, observe, open_station, pick, shown, ticked }
+import ../walks { traverse_of, walk }
+
+with test_tabs
+
+// The stations' numbers, in the order of their list.
+fn order(tab: BrowserTab) -> Text {
+  tab.texts(css("#stations option")).map(name => name.words().list()[1]).join(" ")
+}
+
+fn is_open(tab: BrowserTab, number: Int) -> Bool {
+  tab.texts(css("#stations h2")) == ["Station {number}"] and tab.value("Open station") == "{number}"
+}
+
+fn lies_against(tab: BrowserTab, number: Int) -> Bool {
+  tab.has_text(css("#position-help"), "against station {number}.")
+}
+
+fn position_counts(tab: BrowserTab) -> Text { tab.texts(css("#facet-position .count")).join(" ") }
+
+fn names(tab: BrowserTab) -> List<Text> { tab.texts(css(".candidate a")) }
+
+// Gives each row's station, position and result, and comes back to the register.
+fn read_log(tab: BrowserTab) -> List<Text> {
+  tab.click("Traverse log")
+  rows = tab.texts(css("td")).chunks(5).map(cells => "{cells[0]} | {cells[1]} | {cells[4]}")
+  tab.click("Back to the register")
+  rows
+}
+
+test "an inserted station lies against the one before, and the following one against it" {
+  tab = open_tab("/")
+  observe(tab, [:coarse, :buff])
+  add_station(tab, "Not known", [:black, :plants])
+  tab.click("Insert station")
+  expect tab.is_visible("Station 3 inserted before station 2")
+  expect order(tab) == "1 3 2" and is_open(tab, 3) and ticked(tab) == ["Fresh"]
+  expect lies_against(tab, 1) and position_counts(tab) == "24 1 2 1 7 18"
+  pick(tab, "position", "Directly above")
+  expect names(tab) == ["Gallow Breccia", "Crocker Fireclay"]
+  open_station(tab, 2)
+  expect lies_against(tab, 3) and position_counts(tab) == "1 0 1 1 1 1"
+  pick(tab, "position", "Directly above")
+  expect read_log(tab) == [
+    "Station 1 | First station | Quernby Grit",
+    "Station 3 | Directly above station 1 | Crocker Fireclay by position",
+    "Station 2 | Directly above station 3 | Sootwell Coal",
+  ]
+}
+
+test "a station that's inserted before the first is now the first" {
+  tab = open_tab("/")
+  observe(tab, [:coarse, :brisk_fizz])
+  tab.type("Label", "Below the weir")
+  tab.click("Insert station")
+  expect order(tab) == "2 1" and is_open(tab, 2)
+  expect tab.value("Label") == "" and tab.count(css("#facet-position")) == 0
+  expect read_log(tab)[0].starts_with("Station 2 | First station | 24 units")
+  open_station(tab, 1)
+  expect tab.value("Label") == "Below the weir" and ticked(tab) == ["Fresh", "Coarse", "Brisk fizz"]
+  expect lies_against(tab, 2)
+  pick(tab, "position", "Directly below")
+  open_station(tab, 2)
+  expect names(tab) == ["Gallow Breccia", "Tindle Chert"]
+}
+
+test "nothing is renumbered, and the order outlasts a reload and is the same in another tab" {
+  tab = open_tab("/")
+  for _ in 0..2 { tab.click("Next station") }
+  open_station(tab, 2)
+  for _ in 0..2 { tab.click("Insert station") }
+  expect order(tab) == "1 5 4 2 3"
+  tab.click("Next station")
+  expect order(tab) == "1 5 4 2 3 6"
+  open_station(tab, 4)
+  tab.click("Remove station")
+  expect order(tab) == "1 5 2 3 6" and is_open(tab, 5)
+  tab.reload()
+  for each_tab in [tab, open_tab("/")] {
+    expect order(each_tab) == "1 5 2 3 6" and is_open(each_tab, 5)
+  }
+}
+
+test "the other stations keep their positions, and Undo lasts through a look at the log" {
+  tab = open_tab("/")
+  observe(tab, [:coarse, :buff])
+  add_station(tab, "Directly below", [])
+  add_station(tab, "Not known", [:black, :plants])
+  add_station(tab, "Same unit", [])
+  open_station(tab, 3)
+  saved = tab.stored(:local, "traverse")
+  tab.click("Insert station")
+  expect read_log(tab).map(row => row.cut(':').0) == [
+    "Station 1 | First station | Quernby Grit",
+    "Station 2 | Directly below station 1 | Lantern Shale by position",
+    "Station 5 | Not known | 24 units",
+    "Station 3 | Not known | Sootwell Coal",
+    "Station 4 | Same unit as station 3 | Sootwell Coal by position",
+  ]
+
+  tab.click("Undo")
+  expect order(tab) == "1 2 3 4" and is_open(tab, 3) and tab.stored(:local, "traverse") == saved
+}
+
+test "the position of a following station with a lower number can be rechecked and withdrawn" {
+  tab = open_tab("/")
+  observe(tab, [:coarse, :brisk_fizz])
+  tab.click("Insert station")
+  expect tab.is_visible("Undo")
+  observe(tab, [:coarse, :buff])
+  expect not tab.is_visible("Undo")
+  open_station(tab, 1)
+  pick(tab, "position", "Somewhere above")
+  expect shown(tab).is_empty()
+  open_station(tab, 2)
+  expect shown(tab).is_empty()
+  expect tab.texts(css(".recheck h3, .recheck strong"))
+    .join(" | ")
+    .contains("Recheck station 1's position | Quernby Grit")
+  tab.click("Withdraw station 1's position (1)")
+  expect names(tab) == ["Quernby Grit"]
+  open_station(tab, 1)
+  expect names(tab) == ["Highscar Limestone"]
+}
+
+test "the hundredth station can be inserted, and then both buttons refuse and change nothing" {
+  set_time_limit(120s)
+  tab = open_tab("/")
+  tab.store(:local, "traverse", json.encode(traverse_of(List.filled(99, Stop {}))))
+  open_station(tab, 50)
+  tab.click("Insert station")
+  expect order(tab).contains(" 49 100 50 ") and is_open(tab, 100)
+  saved = tab.stored(:local, "traverse")
+  tab.click(each("Insert station", "Next station"))
+  expect tab.is_visible(
+    "A traverse holds at most 100 stations. Remove one, or begin a new traverse."
+  )
+  expect tab.stored(:local, "traverse") == saved
+  tab.click("Undo")
+  expect order(tab).contains(" 49 50 ") and is_open(tab, 50)
+}
+
+test "a position that the new station comes between is cleared, and the notice says so" {
+  tab = open_tab("/")
+  observe(tab, [:coarse, :buff])
+  add_station(tab, "Directly below", [:platy])
+  tab.click("Insert station")
+  expect tab.is_visible("Station 3 inserted before station 2, whose position is now Not known")
+  expect shown(tab).size == 24
+  open_station(tab, 2)
+  expect ticked(tab) == ["Fresh", "Platy"] and lies_against(tab, 3) and shown(tab).size == 4
+  tab.click("Undo")
+  expect ticked(tab) == ["Fresh", "Directly below", "Platy"] and lies_against(tab, 1)
+  expect names(tab) == ["Lantern Shale"]
+}
+
+test "wherever a station is inserted, Undo leaves the traverse exactly as it was" {
+  seed = each(0..8)
+  var traverse = traverse_of(walk(u32(seed), 4))
+  traverse.open(seed % 4 + 1)
+  traverse.set_label(seed % 4 + 1, "Ford")
+  tab = open_tab("/")
+  tab.store(:local, "traverse", json.encode(traverse))
+  tab.click("Insert station")
+  expect is_open(tab, 5)
+  tab.click("Undo")
+  expect tab.stored(:local, "traverse") == json.encode(traverse)
+}
+
+test "two tabs that both insert get different numbers, and neither can undo the other's" {
+  (first, second) = (open_tab("/"), open_tab("/"))
+  first.click("Insert station")
+  second.click("Insert station")
+  expect order(first) == "3 2 1" and not first.is_visible("Undo")
+  second.click("Undo")
+  expect order(first) == "2 1" and is_open(first, 2)
+}
+
+test "the keyboard inserts a station and undoes that, and keeps its place" {
+  tab = open_tab("/")
+  tab.press_in("Next station", "tab")
+  tab.press("enter")
+  expect order(tab) == "2 1" and tab.is_focused("Insert station")
+  tab.press("f8")
+  tab.press("enter")
+  expect order(tab) == "1" and tab.is_focused("Insert station")
+}
+
+test "practice has no Insert station" {
+  tab = open_tab("/")
+  expect tab.is_visible("Insert station")
+  tab.click("Try a practice outcrop")
+  expect not tab.is_visible("Insert station")
+}
+
+test "on a phone, Insert station is beside Next station, and the buttons fill their last row" {
+  tab = open_tab("/")
+  tab.resize(each(340, 600), 700)
+  (next, insert) = (tab.bounding_box("Next station"), tab.bounding_box("Insert station"))
+  expect insert.y == next.y and insert.x > next.x + next.width and insert.height >= 40
+  (last, label) = (tab.bounding_box("Traverse log"), tab.bounding_box("Label"))
+  expect (last.x + last.width - label.x - label.width).abs() < 1
+}
