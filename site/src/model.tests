@@ -8,7 +8,8 @@ import ./rules/profile { Record }
 import ./rules/unit { Unit }
 
 // The position of the stop with index `owner`, and the units that it keeps at this outcrop.
-pub data Bound { owner: Int, position: Position, kept: List<Unit> }
+// `station` and `against` are the numbers of that stop and of the one before it.
+pub data Bound { owner: Int, station: Int, against: Int, position: Position, kept: List<Unit> }
 
 pub data Model { readings: List<Reading> = [], surface: Surface = :fresh, bounds: List<Bound> = [] }
 
@@ -148,7 +149,7 @@ pub fn lookalike_of(unit: Unit) -> Unit {
   ranked[0]
 }
 
-pub data Stop { notes: Model = Model {}, position: Position = :unknown }
+pub data Stop { number: Int, notes: Model = Model {}, position: Position = :unknown }
 
 fn depth(unit: Unit) -> Int {
   catalog.units.find_where(listed => listed.code == unit.code) else panic("no such unit")
@@ -187,7 +188,13 @@ pub fn model_at(stops: [Stop], at: Int) -> Model {
   var model = stops[at].notes
   for owner, stop in stops {
     if (owner == at or owner == at + 1) and stop.position != :unknown {
-      model.bounds.push(Bound { owner, position: stop.position, kept: kept_by(stops, owner, at) })
+      model.bounds.push(Bound {
+        owner,
+        station: stop.number,
+        against: stops[owner - 1].number,
+        position: stop.position,
+        kept: kept_by(stops, owner, at),
+      })
     }
   }
 

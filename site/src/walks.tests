@@ -25,20 +25,38 @@ pub fn walk(seed: u32, length: Int) -> List<Stop> {
     is_misplaced = dice.below(4) == 0
     positions = Position.all.filter(position => is_misplaced or can_lie(unit, position, earlier))
     position = if at == 0 { Position.unknown } else { positions[dice.below(positions.size)] }
-    stops.push(Stop { notes, position })
+    stops.push(Stop { number: at + 1, notes, position })
   }
 
   stops
 }
 
-// The stations are numbered from 1, and the last is open.
+// The same stops, as if she had come upon them in another order.
+pub fn out_of_order(take stops: List<Stop>, seed: u32) -> List<Stop> {
+  var dice = random.new(seed), numbers = stops.map(stop => stop.number)
+  dice.shuffle(edit numbers)
+  for at, number in numbers { stops[at].number = number }
+  stops
+}
+
+// Makes the stations in the order of their numbers, which run from 1. The highest is left open.
 pub fn traverse_of(stops: [Stop]) -> Traverse {
   var traverse = Traverse(Notes())
+  for number in 2..=stops.size {
+    at = stops.find_where(stop => stop.number == number) else panic("a number is missing")
+    if stops[at..].first_where(stop => stop.number < number) is some(following) {
+      expect traverse.insert_before(following.number) == :inserted(number, false)
+    } else {
+      expect traverse.add_station()
+    }
+  }
+
   for at, stop in stops {
-    if at > 0 { expect traverse.add_station() }
-    traverse.choose(at + 1, :surface(stop.notes.surface))
-    for reading in stop.notes.readings { traverse.choose(at + 1, :reading(reading)) }
-    traverse.set_position(at + 1, at, stop.position)
+    traverse.choose(stop.number, :surface(stop.notes.surface))
+    for reading in stop.notes.readings { traverse.choose(stop.number, :reading(reading)) }
+    if at > 0 {
+      traverse.set_position(stop.number, stops[at - 1].number, stop.position)
+    }
   }
 
   traverse

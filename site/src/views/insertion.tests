@@ -130,7 +130,8 @@ test "the position of a following station with a lower number can be rechecked a
 test "the hundredth station can be inserted, and then both buttons refuse and change nothing" {
   set_time_limit(120s)
   tab = open_tab("/")
-  tab.store(:local, "traverse", json.encode(traverse_of(List.filled(99, Stop {}))))
+  stops = List.filled_by(99, at => Stop { number: at + 1 })
+  tab.store(:local, "traverse", json.encode(traverse_of(stops)))
   open_station(tab, 50)
   tab.click("Insert station")
   expect order(tab).contains(" 49 100 50 ") and is_open(tab, 100)

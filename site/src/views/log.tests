@@ -3,7 +3,7 @@ import test_tabs { BrowserTab, css, open_blank_tab, open_tab }
 import ../model { Stop, model_at }
 import ../rules/samples { codes }
 import ../steps { add_station, observe, open_station, pick, shown, ticked }
-import ../walks { traverse_of, walk }
+import ../walks { out_of_order, traverse_of, walk }
 
 with test_tabs
 
@@ -72,7 +72,8 @@ test "a station's doubts and surface are its own" {
 }
 
 test "the log's results are the model's" {
-  stops = walk(u32(each(0..12)), 10)
+  seed = u32(each(0..12))
+  stops = out_of_order(walk(seed, 10), seed)
   expected = List.filled_by(stops.size, at => match model_at(stops, at).left() {
     [] => "Nothing fits"
     [unit] => unit.name
@@ -81,7 +82,9 @@ test "the log's results are the model's" {
     several => "{several.size} units: {codes(several).join(", ")}"
   })
 
-  expect results(open_with(stops, "/?page=log")) == expected
+  tab = open_with(stops, "/?page=log")
+  expect results(tab) == expected
+  expect tab.texts(css(".row-link")) == stops.map(stop => "Station {stop.number}")
 }
 
 test "by keyboard, Back returns to the log's link, and a row opens its station" {
@@ -118,7 +121,8 @@ test "the stations' controls and the log fit the window, and all of a row opens 
 
 test "a traverse stops at 100 stations, and its log prints them all" {
   set_time_limit(120s)
-  tab = open_with([Stop {}] + List.filled(98, Stop { position: :same }), "/")
+  followers = List.filled_by(98, at => Stop { number: at + 2, position: :same })
+  tab = open_with([Stop { number: 1 }] + followers, "/")
   add_station(tab, "Same unit", [])
   tab.click("Next station")
   expect tab.is_visible(

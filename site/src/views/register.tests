@@ -6,7 +6,7 @@ import ../rules/field_tests { FieldTest, Reading, Tool }
 import ../rules/notes { Surface }
 import ../rules/samples { codes }
 import ../steps { shown, ticked }
-import ../walks { traverse_of, walk }
+import ../walks { out_of_order, traverse_of, walk }
 import ../rules/position { Position }
 
 with test_tabs
@@ -34,13 +34,13 @@ test "the register agrees with the model when she finds no fossils at each unit"
 test "the register agrees with the model at a station of a traverse" {
   set_time_limit(120s)
   seed = each(0..60)
-  expect_station(walk(u32(seed), 5), seed % 5, Tool.all[..seed % 6])
+  expect_station(out_of_order(walk(u32(seed), 5), u32(seed)), seed % 5, Tool.all[..seed % 6])
 }
 
 fn expect_register(readings: [Reading], surface: Surface, kit: List<Tool>) {
   var model = Model { surface }
   for reading in readings { model = model.noting(reading) }
-  expect_station([Stop { notes: model }], 0, kit)
+  expect_station([Stop { number: 1, notes: model }], 0, kit)
 }
 
 fn expect_station(stops: [Stop], at: Int, kit: List<Tool>) {
@@ -60,7 +60,7 @@ fn expect_station(stops: [Stop], at: Int, kit: List<Tool>) {
 
 fn as_saved(stops: [Stop], at: Int) -> Text {
   var traverse = traverse_of(stops)
-  traverse.open(at + 1)
+  traverse.open(stops[at].number)
   json.encode(traverse)
 }
 
@@ -84,7 +84,7 @@ fn expect_units(tab: BrowserTab, model: Model) {
 
 fn reason_from(bound: Bound) -> Text {
   lie = if bound.position == :same { "same unit as" } else { bound.position.label.lower_ascii() }
-  "Station {bound.owner + 1}'s position: {lie} station {bound.owner}"
+  "Station {bound.station}'s position: {lie} station {bound.against}"
 }
 
 // Each warning has to follow the name of its own unit.
@@ -196,7 +196,8 @@ fn expect_withdrawal(tab: BrowserTab, stops: [Stop], at: Int) {
 
 fn withdraw_button(model: Model, doubt: Mistakes) -> Text {
   doubted = model.readings.filter(reading => doubt.tests.has(reading.test))
+  misplaced = model.bounds.filter(bound => doubt.owners.has(bound.owner))
   names = doubted.map(reading => "“{reading.label}”")
-    + doubt.owners.map(owner => "station {owner + 1}'s position")
+    + misplaced.map(bound => "station {bound.station}'s position")
   "Withdraw {names.join(" and ")} ({model.mending(doubt).left().size})"
 }

@@ -169,8 +169,10 @@ test "a sheet that's ruled out by both positions and several readings prints on 
     readings: [:black, :very_fine, :thin_beds, :plants, :no_fizz, :firm, :blocky, :no_pull],
   }
 
-  var traverse =
-    traverse_of([Stop { notes: coal }] + List.filled(2, Stop { notes: coal, position: :same }))
+  var traverse = traverse_of(
+    [Stop { number: 1, notes: coal }]
+      + List.filled_by(2, at => Stop { number: at + 2, notes: coal, position: :same })
+  )
   traverse.open(2)
   tab = open_tab("/")
   tab.store(:local, "traverse", json.encode(traverse))
