@@ -1,6 +1,6 @@
 #!/usr/bin/env node
-// Opens 100 stations in the built site, for what a page test can't see: how long a choice takes, and
-// where the printed log's pages break.
+// Opens 100 stations in the built site, for what a page test can't see: how long a choice or an insertion
+// takes, and where the printed log's pages break.
 import assert from "node:assert/strict";
 import { spawn } from "node:child_process";
 import { once } from "node:events";
@@ -59,7 +59,7 @@ async function visit(address, awaited) {
 function largestTraverse() {
   const positions = ["directly_above", "directly_below", "somewhere_above", "somewhere_below", "same"];
   const stations = Array.from({ length: 100 }, (_, at) => ({
-    number: at + 1,
+    number: ((at * 37) % 100) + 1, // These are 1 to 100, out of order.
     label: "Below the weir. ".repeat(at % 7),
     notes: { readings: ["gray", "barren", "no_pull"].slice(at % 3), surface: "weathered" },
     position: at === 0 ? "unknown" : positions[at % 5],
@@ -76,6 +76,18 @@ async function timeEachChoice() {
     times.push(performance.now() - start);
   }
   return times.sort((a, b) => a - b);
+}
+
+// Makes room for one station, and inserts it.
+async function timeInsertion() {
+  const press = async (label) => {
+    [...document.querySelectorAll("#stations button")].find((button) => button.textContent === label).click();
+    await new Promise((resolve) => requestAnimationFrame(resolve));
+  };
+  await press("Remove station");
+  const start = performance.now();
+  await press("Insert station");
+  return { time: performance.now() - start, heading: document.querySelector("#open-station").textContent };
 }
 
 // A tagged PDF has a tree of the page's elements, whose leaves say which page they're drawn on.
@@ -106,6 +118,11 @@ try {
   const typical = times[times.length >> 1];
   console.log(`A choice typically takes ${typical.toFixed()} ms, and at most ${times.at(-1).toFixed()}.`);
   assert(typical < 200, "a choice is slow to answer");
+
+  const { time, heading } = await inPage(timeInsertion);
+  console.log(`Inserting the hundredth station takes ${time.toFixed()} ms.`);
+  assert.equal(heading, "Station 101");
+  assert(time < 1000, "an insertion is slow to answer");
 } finally {
   server.close();
   chromium.kill();
