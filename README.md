@@ -113,10 +113,14 @@ These are proved for any catalog and any observations, about the functions in si
   station has once the choice is made and the whole traverse is worked out again.
 - **Stations stay apart.** A choice, a position, a label or Start over changes just what it should, at just its
   own station. A withdrawal changes only that station's readings, and the positions that it names.
-  There are 1 to 100 stations, their numbers rise, and the first has no position. Adding one changes no other,
-  and is refused only at 100. Removing one changes just the following position, which becomes Not known.
-- **A position stays between its two stations.** It's noted only while they're neighbors, no removal leaves
-  it against another, and it's a reason against a unit only at those two.
+  There are 1 to 100 stations, no two share a number, and the first has no position. No change to a traverse
+  renumbers a station, or reorders those that are there.
+- **Adding, inserting and removing.** A new station is empty, is opened, takes one more than the highest number,
+  and is refused only at 100. One that's added at the end changes no other. One that's inserted goes just before
+  the station named, unless that has gone, when nothing changes. Inserting or removing one changes just the
+  following position, which becomes Not known.
+- **A position stays between its two stations.** It's noted only while they're neighbors, no insertion or removal
+  leaves it against another, and it's a reason against a unit only at those two.
 - **Observations stay put.** A choice changes its own test's reading, or the surface, and nothing else,
   whether or not anything fits. Withdrawing readings removes just those. No test has two readings.
   A choice counts as ticked exactly when making it would change nothing.
@@ -161,9 +165,11 @@ These are only tested:
   and none is None found. After that result, all but at most one are units whose fossils may have been missed.
 - That practice never changes your traverse, and that its answer corrects just what you got wrong.
 - That you come back from a sheet or the log to the register as you left it, and where the focus goes.
-- Saving, Undo, two tabs at once, fitting a narrow window, and the layout of a printed sheet.
-- That with 100 stations a choice answers at once, and no row of the printed log is split between pages.
-  test/largest_traverse.mjs tries both on the built site.
+- That the list of stations and the log are in the order of the traverse, and what an insertion's notice says.
+- That Undo leaves the traverse exactly as it was before an insertion, and that an earlier version's traverse opens.
+- Saving, the other uses of Undo, two tabs at once, fitting a narrow window, and the layout of a printed sheet.
+- That with 100 stations a choice or an insertion answers at once, and no row of the printed log is split between
+  pages. test/largest_traverse.mjs tries these on the built site.
 
 The page has been tried only in Chromium.
 
@@ -177,11 +183,15 @@ The page has been tried only in Chromium.
   It goes to the advice if you came by the cross-section or by an address, or reloaded the sheet.
 - A tie between lookalikes goes to one that could pass in color and grain.
 - Removing a station opens the one before it, or else the new first one, which keeps its number.
-- Undo takes back the last press that cleared or removed something, and reopens that station. The offer lasts
-  while you look at other stations, but not once you add or label one, or another tab changes or opens any.
+- Undo takes back the last press that cleared, inserted or removed something, and reopens the station that was open.
+  So after two insertions it takes back only the second. The offer lasts while you look at other stations, but not
+  once you add one at the end or label one, or another tab changes or opens any.
+- Removing an inserted station doesn't bring back a position that its insertion cleared. Only Undo does.
 - "Noted so far" has the open station's own position, but not the following station's.
 - Practice has no link to the log. If you reach it by its address, opening a station ends practice.
 - The notes that an earlier version saved are left in the browser, but ignored once a traverse is saved.
+- A version from before Insert station can't read a traverse whose numbers don't rise. It says so, and at its next
+  save it puts that traverse aside, under "traverse.unread", and begins a new one. So reload any tab that still runs it.
 
 ## The code
 
