@@ -101,24 +101,25 @@ These are proved for any catalog and any observations, about the functions in si
   the order of the column.
 - **None found** leaves exactly the units that leaving fossils untried does. It's never a reason against
   a unit, or something to recheck.
-- **The true unit isn't lost.** A candidate stays one after any reading that it can give, after None
-  found, after a reading is withdrawn, and after the surface is marked as weathered.
+- **The true unit isn't lost.** A candidate stays one when, at its own station, you note a reading that it can
+  give or None found, withdraw a reading, or mark the surface as weathered. A change at another station can
+  still rule it out, through a position.
 - **Doubts.** A candidate has just the doubts described above, each once, and a unit that a reading rules
-  out has none. If a candidate has none, every reading that you noted is in its record, apart from a weathered color.
-- **Along a traverse,** any way of giving each station a unit that fits its readings, with all positions holding,
-  uses only candidates. If something fits at every station, each candidate belongs to such an assignment.
-  So if there's none, nothing fits at some station. This takes it that no two units share a code.
-  The rule that gives the log its candidates agrees with the register's.
+  out has none. If a candidate has none, every reading that you noted at that station is in its record, apart from
+  a weathered color. A unit that's named by position gets no warning for a doubt at the station that it depends on.
+- **Along a traverse.** An *assignment* gives each station a unit that fits its readings, with all positions holding.
+  If there is one, a station's candidates are exactly the units that it has in some assignment. If there's none,
+  nothing fits at some station, though others may still list units. The log and the register get the same candidates.
 - **Counts.** The count for each choice in the facets, Position too, is the number of candidates that the
   station has once the choice is made and the whole traverse is worked out again.
-- **Stations stay apart.** A choice, a position, a label or Start over changes just what it should, at just its
-  own station. A withdrawal changes only that station's readings, and the positions that it names.
-  There are 1 to 100 stations, no two share a number, and the first has no position. No change to a traverse
-  renumbers a station, or reorders those that are there.
+- **Stations stay apart.** A choice, a position, a label or Start over changes nothing that's noted at another
+  station. A Withdraw button changes only its station's readings, and the positions that it names.
+- **Stations keep their numbers.** There are 1 to 100 stations, no two share a number, and the first has no
+  position. Noting, adding, inserting and removing never renumber or reorder the stations that remain.
 - **Adding, inserting and removing.** A new station is empty, is opened, takes one more than the highest number,
   and is refused only at 100. One that's added at the end changes no other. One that's inserted goes just before
-  the station named, unless that has gone, when nothing changes. Inserting or removing one changes just the
-  following position, which becomes Not known.
+  the station that you chose. If that has gone, nothing changes. After an insertion or a removal,
+  the following station's position is Not known, and all else at the other stations is as it was.
 - **A position stays between its two stations.** It's noted only while they're neighbors, no insertion or removal
   leaves it against another, and it's a reason against a unit only at those two.
 - **Observations stay put.** A choice changes its own test's reading, or the surface, and nothing else,
@@ -128,24 +129,28 @@ These are proved for any catalog and any observations, about the functions in si
   would keep some candidates but not all. No other such test leaves fewer at worst. One is suggested
   whenever there is one, and no result leaves more than its "at most".
 - **A missing tool** is mentioned only if its test would leave fewer at worst than any that you could be
-  advised to make, and one is whenever there's such a test. It's never a tool that you have.
+  advised to make. If there's such a test, a tool is always mentioned. It's never one that you have.
 - **When nothing fits,** and only then, there are observations to recheck, unless the catalog is empty.
   Each set of them is exactly what rules out the units listed under it, and no unit is ruled out by
   fewer. Every unit that comes as near is listed, no set is repeated, and those with more units come first.
+  They come only from the open station's readings, its position and the following station's. So a wrong reading
+  at another station isn't named, and one that's right here may be.
 - **A Withdraw button's count** is never 0, and withdrawing its readings and positions leaves exactly its units.
 - **A lookalike** is another unit, and no unit has fewer decisive tests against the first. A test is
-  decisive exactly when no result fits both.
+  decisive exactly when their records, as written, share no result. So fossils can be decisive even though
+  None found would leave both as candidates.
 - **A practice outcrop** is of a unit in the catalog, and has one reading for each test. Its record
   allows them all, apart from a weathered color.
 
 Where the proofs stop:
 
-- No claim covers notebook.stet or the views, which hand the rules your notes and print their answers.
-- The catalog and the tables of tests are taken as written: what's on record, that no unit is entered
-  twice, the order of each scale, and which tool a test takes.
-- The claims about a traverse and the code share one definition of which units each position allows. It's
+- Saving, Undo, the buttons and all that's drawn aren't proved. They're in notebook.stet and the views, which
+  hand the rules your notes and print their answers.
+- The catalog and the tables of tests are taken as written: what's on record, that no two units share a
+  code, the order of each scale, and which tool a test takes.
+- What each position means, such as which units can lie directly above another, is taken from the code. It's
   proved never to turn the column upside down, and otherwise only tested.
-- A claim is about a call that returns. That nothing panics is only tested.
+- The proofs say that an answer is right when one is given. That the page never stops with an error is only tested.
 - What's saved comes from outside, so it's checked as it's read, and set aside if a test has two readings
   or the stations break the rules above.
 
