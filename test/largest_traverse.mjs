@@ -2,58 +2,7 @@
 // Opens 100 stations in the built site, for what a page test can't see: how long a choice or an insertion
 // takes, and where the printed log's pages break.
 import assert from "node:assert/strict";
-import { spawn } from "node:child_process";
-import { once } from "node:events";
-import { mkdtemp, readFile, rm } from "node:fs/promises";
-import { createServer } from "node:http";
-import { tmpdir } from "node:os";
-import { extname, join } from "node:path";
-import { setTimeout as sleep } from "node:timers/promises";
-
-const types = { ".html": "text/html", ".js": "text/javascript", ".css": "text/css" };
-const server = createServer(async (request, response) => {
-  const path = new URL(request.url, "http://127.0.0.1").pathname.replace(/\/$/, "/index.html");
-  const body = await readFile(join(process.env.SITE, path)).catch(() => null);
-  response.writeHead(body ? 200 : 404, { "content-type": types[extname(path)] ?? "text/plain" }).end(body);
-}).listen(0, "127.0.0.1");
-await once(server, "listening");
-
-const profile = await mkdtemp(join(tmpdir(), "traverse-"));
-const flags = ["--headless", "--remote-debugging-pipe", `--user-data-dir=${profile}`];
-if (process.getuid?.() === 0) flags.push("--no-sandbox"); // Chromium has no sandbox for root.
-const chromium = spawn(process.env.CHROME_PATH || "chromium", flags, {
-  stdio: ["ignore", "ignore", "ignore", "pipe", "pipe"],
-  timeout: 120_000,
-});
-const exited = once(chromium, "exit");
-
-// DevTools' messages are JSON, each ended by a zero byte.
-const waiting = [];
-let unread = "";
-let sessionId;
-chromium.stdio[4].setEncoding("utf8").on("data", (chunk) => {
-  const messages = (unread + chunk).split("\0");
-  unread = messages.pop();
-  for (const message of messages.map((text) => JSON.parse(text))) waiting[message.id]?.(message);
-});
-
-async function send(method, params) {
-  const reply = new Promise((resolve) => waiting.push(resolve));
-  chromium.stdio[3].write(JSON.stringify({ id: waiting.length - 1, method, params, sessionId }) + "\0");
-  const { result, error } = await Promise.race([reply, exited]);
-  assert(result && !result.exceptionDetails, `${method} failed: ${JSON.stringify(error ?? result)}`);
-  return result;
-}
-
-async function inPage(code, argument) {
-  const expression = `(${code})(${JSON.stringify(argument)})`;
-  return (await send("Runtime.evaluate", { expression, awaitPromise: true, returnByValue: true })).result.value;
-}
-
-async function visit(address, awaited) {
-  await send("Page.navigate", { url: `http://127.0.0.1:${server.address().port}${address}` });
-  while (!(await inPage((selector) => document.querySelector(selector) !== null, awaited))) await sleep(50);
-}
+import { withDevice } from "./browser.mjs";
 
 // Few readings leave many units, which is the most work. The rows have several heights.
 function largestTraverse() {
@@ -99,33 +48,27 @@ function pagesOfEachRow(pdf) {
   return [...objects.values()].filter((body) => /\/S \/TR\b/.test(body)).map((row) => [...new Set(pagesOf(row))]);
 }
 
-try {
-  const { targetId } = await send("Target.createTarget", { url: "about:blank" });
-  ({ sessionId } = await send("Target.attachToTarget", { targetId, flatten: true }));
-  await visit("/", "#stations");
-  await inPage((saved) => localStorage.setItem("traverse", saved), largestTraverse());
+await withDevice(async (site, launch) => {
+  const tab = await launch().openTab();
+  await tab.visit("/");
+  await tab.run((saved) => localStorage.setItem("traverse", saved), largestTraverse());
 
-  await visit("/?page=log", ".finding");
-  const { data } = await send("Page.printToPDF", { generateTaggedPDF: true });
+  await tab.visit("/?page=log", ".finding");
+  const { data } = await tab.send("Page.printToPDF", { generateTaggedPDF: true });
   const rows = pagesOfEachRow(Buffer.from(data, "base64").toString("latin1")).slice(1); // The headings repeat.
   const pages = new Set(rows.flat()).size;
   console.log(`The log prints ${rows.length} rows on ${pages} pages.`);
   assert(rows.length === 100 && pages > 1);
   assert(rows.every((row) => row.length === 1), "a row is split between pages");
 
-  await visit("/", "#facet-position");
-  const times = await inPage(timeEachChoice);
+  await tab.visit("/", "#facet-position");
+  const times = await tab.run(timeEachChoice);
   const typical = times[times.length >> 1];
   console.log(`A choice typically takes ${typical.toFixed()} ms, and at most ${times.at(-1).toFixed()}.`);
   assert(typical < 200, "a choice is slow to answer");
 
-  const { time, heading } = await inPage(timeInsertion);
+  const { time, heading } = await tab.run(timeInsertion);
   console.log(`Inserting the hundredth station takes ${time.toFixed()} ms.`);
   assert.equal(heading, "Station 101");
   assert(time < 1000, "an insertion is slow to answer");
-} finally {
-  server.close();
-  chromium.kill();
-  await exited;
-  await rm(profile, { recursive: true, force: true, maxRetries: 10 });
-}
+});
