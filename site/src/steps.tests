@@ -1,5 +1,5 @@
 // Steps and questions that the page tests share.
-import test_tabs { BrowserTab, css }
+import test_tabs { BrowserTab, css, open_tab }
 import ./rules/field_tests { Reading }
 
 pub fn pick(tab: BrowserTab, facet: Str, label: Str) {
@@ -36,3 +36,23 @@ pub fn add_station(tab: BrowserTab, position: Str, readings: [Reading]) {
   pick(tab, "position", position)
   observe(tab, readings)
 }
+
+// The stations' numbers, in the order of their list.
+pub fn order(tab: BrowserTab) -> Text {
+  tab.texts(css("#stations option")).map(name => name.words().list()[1]).join(" ")
+}
+
+pub fn is_open(tab: BrowserTab, number: Int) -> Bool {
+  tab.texts(css("#stations h2")) == ["Station {number}"] and tab.value("Open station") == "{number}"
+}
+
+// Gives a tab that's at station 3, the Sootwell Coal. Station 2 is the Lantern Shale, by position.
+pub fn three_stations() -> BrowserTab {
+  tab = open_tab("/")
+  observe(tab, [:coarse, :buff])
+  add_station(tab, "Directly below", [])
+  add_station(tab, "Not known", [:black, :plants])
+  tab
+}
+
+pub fn notice(tab: BrowserTab) -> Text { tab.texts(css(".toast")).join(" | ") }

@@ -2,19 +2,10 @@
 import json
 import test_tabs { BrowserTab, css, open_tab }
 import ../model { Stop }
-import ../steps { add_station, observe, open_station, pick, shown, ticked }
+import ../steps { add_station, is_open, observe, open_station, order, pick, shown, ticked }
 import ../walks { traverse_of, walk }
 
 with test_tabs
-
-// The stations' numbers, in the order of their list.
-fn order(tab: BrowserTab) -> Text {
-  tab.texts(css("#stations option")).map(name => name.words().list()[1]).join(" ")
-}
-
-fn is_open(tab: BrowserTab, number: Int) -> Bool {
-  tab.texts(css("#stations h2")) == ["Station {number}"] and tab.value("Open station") == "{number}"
-}
 
 fn lies_against(tab: BrowserTab, number: Int) -> Bool {
   tab.has_text(css("#position-help"), "against station {number}.")
