@@ -19,21 +19,12 @@ and its rocks are invented. It's written in Stet, whose pages are experimental, 
 Your traverse, kit and practice outcrop are kept in the browser, and shared by its tabs. Practice has
 observations of its own, and yours are back when it ends. Starting over clears those that are showing, and
 leaving a practice outcrop clears its own. These, Insert station, Remove station and New traverse can be
-undone for ten seconds, until you note something new.
+undone for ten seconds, until you note something new. After several in a row, Undo goes back through them.
 
     stet run --watch    # serves the page, and needs Node 22.15 or later
     stet test --scripts # some tests need Chromium
     stet prove
     stet release        # writes the site to site/dist
-
-## An open question for the owner
-
-**What should become of a position when a station is inserted between its two stations?** Say that station 2 is
-Directly above station 1, and station 3 is inserted between them. The other stations are to keep what was noted at
-them. But station 2's position is now against station 3, and a position must only ever be applied between the two
-stations that it was noted between. That rule comes first, so **station 2's position becomes Not known,** as it does
-after a removal. The notice says so, and Undo brings it back. To keep it, a position would have to be able to name a
-station other than the one before.
 
 ## Its rules
 
@@ -61,12 +52,17 @@ The owner has settled these, beyond what SPEC.md says.
   - Nothing is renumbered, so numbers needn't rise. The list of stations, the log, "the station before" and
     "the following station" all go by the order of the traverse.
   - An insertion can be undone, and its notice names the new station and the one that it was put before.
-    The other stations keep what you noted at them, but for one position, as the open question above says.
+  - A position that an insertion comes between becomes Not known, since it wasn't noted against the new station.
+    Otherwise the other stations keep what you noted at them.
   - *Remove station* removes the open one, unless it's alone. Other numbers stay, and the following station's
     position becomes Not known.
   - *Start over* clears the open station's observations, surface and position, and keeps its label.
     *New traverse* leaves just an empty station 1. These and removal can be undone.
   - Practice has no stations or position, and changes none.
+- **Undo goes back through a run of presses.** If you press Insert station, Remove station, Start over or New traverse
+  while Undo is offered for one of them, it takes them all back, one at a time and newest first. Each step restores the
+  traverse and its open station, and offers the step before for ten more seconds. Whatever ends the offer ends it for
+  all. While an insertion that cleared a position can be undone, the notice says so, and names that position's station.
 - **A position** says how a station lies against the one before, so the first has none. It's Not known, Same unit,
   Directly above or below, or Somewhere above or below, which include the same unit. A unit rests directly only on
   the next one down the column, or on any below it if its base is an unconformity. Faults aren't allowed for.
@@ -88,7 +84,8 @@ These must always hold along a traverse.
   applied between the two stations that you noted it between.
 - The count beside each choice and Withdraw button, positions included, equals what pressing it shows.
 - No two stations share a number, and a station's number never changes.
-- Inserting a station and pressing Undo leaves the traverse exactly as it was.
+- Pressing Undo until it's no longer offered leaves the traverse exactly as it was before the first of those presses,
+  and never erases anything noted since, in any tab.
 - A traverse that was saved before stations could be inserted opens as you left it.
 
 ## What's proved and what's tested
@@ -122,6 +119,10 @@ These are proved for any catalog and any observations, about the functions in si
   the following station's position is Not known, and all else at the other stations is as it was.
 - **A position stays between its two stations.** It's noted only while they're neighbors, no insertion or removal
   leaves it against another, and it's a reason against a unit only at those two.
+- **A step of Undo** puts back the traverse that was recorded before its press, open station and all, exactly when the
+  stations are still as that press left them. Otherwise it changes nothing. The steps come newest first, and each leaves
+  a traverse that the one before can undo, whichever station you open meanwhile. Recording the right traverse at each
+  press, and how long the offer lasts, are only tested.
 - **Observations stay put.** A choice changes its own test's reading, or the surface, and nothing else,
   whether or not anything fits. Withdrawing readings removes just those. No test has two readings.
   A choice counts as ticked exactly when making it would change nothing.
@@ -144,7 +145,7 @@ These are proved for any catalog and any observations, about the functions in si
 
 Where the proofs stop:
 
-- Saving, Undo, the buttons and all that's drawn aren't proved. They're in notebook.stet and the views, which
+- Saving, the offer of Undo, the buttons and all that's drawn aren't proved. They're in notebook.stet and the views, which
   hand the rules your notes and print their answers.
 - The catalog and the tables of tests are taken as written: what's on record, that no two units share a
   code, the order of each scale, and which tool a test takes.
@@ -171,8 +172,9 @@ These are only tested:
 - That practice never changes your traverse, and that its answer corrects just what you got wrong.
 - That you come back from a sheet or the log to the register as you left it, and where the focus goes.
 - That the list of stations and the log are in the order of the traverse, and what an insertion's notice says.
-- That Undo leaves the traverse exactly as it was before an insertion, and that an earlier version's traverse opens.
-- Saving, the other uses of Undo, two tabs at once, fitting a narrow window, and the layout of a printed sheet.
+- That Undo goes back through drawn runs of presses, what its notice says meanwhile, and what ends its offer.
+- That an earlier version's traverse opens.
+- Saving, Undo in practice, two tabs at once, fitting a narrow window, and the layout of a printed sheet.
 - That with 100 stations a choice or an insertion answers at once, and no row of the printed log is split between
   pages. test/largest_traverse.mjs tries these on the built site.
 
@@ -188,9 +190,11 @@ The page has been tried only in Chromium.
   It goes to the advice if you came by the cross-section or by an address, or reloaded the sheet.
 - A tie between lookalikes goes to one that could pass in color and grain.
 - Removing a station opens the one before it, or else the new first one, which keeps its number.
-- Undo takes back the last press that cleared, inserted or removed something, and reopens the station that was open.
-  So after two insertions it takes back only the second. The offer lasts while you look at other stations, but not
-  once you add one at the end or label one, or another tab changes or opens any.
+- The offer of Undo lasts while you look at other stations, but not once you add one at the end or label one, close
+  its notice or reload, or another tab changes or opens any. If a tab has slept through another's notes, its Undo
+  changes nothing, and says why.
+- Start over in practice counts in a run of presses. Leaving a practice outcrop doesn't, so the next press replaces
+  its offer.
 - Removing an inserted station doesn't bring back a position that its insertion cleared. Only Undo does.
 - "Noted so far" has the open station's own position, but not the following station's.
 - Practice has no link to the log. If you reach it by its address, opening a station ends practice.

@@ -5,12 +5,14 @@ import ./district/catalog
 import ./rules/correlation { evidence_at }
 import ./rules/evidence { Evidence, Observation, readings_among }
 import ./rules/field_tests { Tool }
+import ./rules/history { History, Press }
 import ./rules/narrowing
 import ./rules/notes { Choice, Notes }
 import ./rules/outcrop { invent }
 import ./rules/position { Position }
 import ./rules/recheck
 import ./rules/traverse { Traverse, max_stations }
+import ./wording
 
 live saved_traverse =
   storage.slot<Traverse?>("traverse", none, on.outside_change: offer_undo.stop())
@@ -105,10 +107,8 @@ pub fn insert_station() {
   })
 
   match insertion {
-    :inserted(new_number, has_cleared_position) => {
-      loss = if has_cleared_position { ", whose position is now Not known" } else { "" }
-      offer_undo("Station {new_number} inserted before station {number}{loss}", :own(before))
-    }
+    :inserted(new_number, has_cleared_position) =>
+      add_to_offer(:insertion(new_number, number, has_cleared_position), before)
     :full => say_traverse_is_full()
     :no_such_station => {}
   }
@@ -123,55 +123,93 @@ fn say_traverse_is_full() {
 
 pub fn remove_station() {
   number = @open_number
-  clear("Station {number} removed", it => it.remove(number))
+  clear(:removal(number), it => it.remove(number))
 }
 
-pub fn new_traverse() { clear("Traverse cleared", it => it = Traverse(Notes())) }
+pub fn new_traverse() { clear(:new_traverse, it => it = Traverse(Notes())) }
 
 pub fn start_over() {
   if @practice_seed is some(seed) {
-    if @notes == Notes() { return }
-    offer_undo("Practice observations cleared", :practice(seed, copy @notes))
-    @practice_notes.set(Notes())
+    clear_practice(seed, is_leaving: false)
   } else {
     number = @open_number
-    clear("Observations cleared", it => it.start_over(number))
+    clear(:start_over, it => it.start_over(number))
   }
 }
 
 // Goes to the practice outcrop with that seed, or with none back to her own.
 pub fn go_to_outcrop(seed: u32?) {
-  if @practice_seed is not none { start_over() } else { @practice_notes.set(Notes()) }
+  if @practice_seed is some(left) {
+    clear_practice(left, is_leaving: true)
+  } else {
+    @practice_notes.set(Notes())
+  }
+
   @saved_seed.set(seed)
 }
 
 // A press that clears nothing leaves any earlier offer of Undo standing.
-fn clear(notice: Text, change: pure fn(edit Traverse)) {
+fn clear(press: Press, change: pure fn(edit Traverse)) {
   before = change_traverse(it => {
     was = copy it
     change(edit it)
     was
   })
 
-  if @traverse != before { offer_undo(notice, :own(before)) }
+  if @traverse != before { add_to_offer(press, before) }
 }
 
-type Cleared = own(Traverse) | practice(seed: u32, notes: Notes)
+fn clear_practice(seed: u32, is_leaving: Bool) {
+  if @notes == Notes() { return }
+  @undoable = History()
+  @cleared_practice = ClearedPractice { seed, notes: @notes, is_leaving }
+  @practice_notes.set(Notes())
+  offer_undo()
+}
 
-action offer_undo(notice: Text, cleared: Cleared) {
+data ClearedPractice { seed: u32, notes: Notes, is_leaving: Bool }
+
+// These are what Undo takes back, for as long as offer_undo runs. Cleared practice is always the
+// oldest, since whatever she noted there ended the offer before.
+var undoable = History()
+var cleared_practice: ClearedPractice? = none
+
+fn add_to_offer(press: Press, before: Traverse) {
+  if not offer_undo.running { @undoable = History() }
+  if not offer_undo.running or @cleared_practice?.is_leaving == true { @cleared_practice = none }
+  @undoable.record(history.Step { press, before, after: @traverse })
+  offer_undo()
+}
+
+action offer_undo() {
   restart if running
 
-  if not await toasts.show_with_button(notice, "Undo") { return }
-  match cleared {
-    :own(before) => {
-      @saved_seed.set(none)
-      @saved_traverse.set(copy before)
+  while not @undoable.steps.is_empty() {
+    if not await toasts.show_with_button(wording.undoable(@undoable.steps), "Undo") { return }
+    step = @undoable.pop() else panic("each change to the history restarts the offer")
+    if has_new_practice_notes() or not change_traverse(it => step.undo(edit it)) {
+      return say_undo_is_too_late()
     }
-    :practice(seed, before) => {
-      @saved_seed.set(seed)
-      @practice_notes.set(before)
-    }
+
+    @saved_seed.set(none)
   }
+
+  cleared = @cleared_practice else return
+  if not await toasts.show_with_button("Practice observations cleared", "Undo") { return }
+  if has_new_practice_notes() { return say_undo_is_too_late() }
+  @saved_seed.set(cleared.seed)
+  @practice_notes.set(cleared.notes)
+}
+
+// A tab that was frozen may not have heard of another's.
+fn has_new_practice_notes() -> Bool {
+  @saved_seed.read_again()
+  @practice_notes.read_again()
+  @practice_seed is not none and @notes != Notes()
+}
+
+fn say_undo_is_too_late() {
+  toasts.show("Nothing was undone, since another tab has noted something.", kind: :warning)
 }
 
 fn change_traverse<R: Owned>(change: pure fn(edit Traverse) -> R) -> R {
