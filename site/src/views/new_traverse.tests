@@ -1,0 +1,31 @@
+// The question that New traverse asks.
+import test_tabs { BrowserTab, css, wait }
+import ../steps { is_open, order, three_stations, ticked }
+
+with test_tabs
+
+fn question(tab: BrowserTab) -> Text { tab.texts(css("dialog")).join("") }
+
+test "New traverse asks first, and declining changes nothing" {
+  tab = three_stations()
+  saved = tab.stored(:local, "traverse")
+  tab.click("New traverse")
+  expect order(tab) == "1 2 3" and question(tab).contains("3 stations would go")
+  wait(1m)
+  if each(false, true) { tab.press("escape") } else { tab.click("Cancel") }
+  expect question(tab) == "" and tab.stored(:local, "traverse") == saved
+  expect is_open(tab, 3) and tab.is_focused("New traverse") and not tab.is_visible("Undo")
+}
+
+test "accepting clears the traverse, which can be undone even after an insertion" {
+  tab = three_stations()
+  tab.click("New traverse")
+  tab.click("Clear the traverse")
+  tab.click("Insert station")
+  expect order(tab) == "2 1"
+  tab.click("Undo")
+  expect order(tab) == "1" and ticked(tab) == ["Fresh"]
+  tab.click("Undo")
+  expect order(tab) == "1 2 3" and is_open(tab, 3)
+  expect tab.texts(css("#advice h2")) == ["Sootwell Coal"] and not tab.is_visible("Undo")
+}
