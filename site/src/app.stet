@@ -1,14 +1,18 @@
 import router
 import site
+import widgets/dialog
 import widgets/toasts
 import widgets/tooltips
 import ./drawing/hatching { Hatchings }
+import ./notebook
 import ./views/log { LogScreen }
 import ./views/register { Register }
 import ./views/sheet { SheetScreen }
 import ./views/sheet_link { restore_focus }
 
 const config = site.Config { base: "./" }
+
+claim before notebook.new_traverse() { dialog.confirm returned true }
 
 view Page() {
   live opened = router.query("unit")

@@ -29,3 +29,16 @@ test "accepting clears the traverse, which can be undone even after an insertion
   expect order(tab) == "1 2 3" and is_open(tab, 3)
   expect tab.texts(css("#advice h2")) == ["Sootwell Coal"] and not tab.is_visible("Undo")
 }
+
+test "no one press of any button takes more than one station" {
+  set_time_limit(120s)
+  tab = three_stations()
+  saved = tab.stored(:local, "traverse")
+  for button in tab.texts(css("button")) {
+    tab.click(css("button", text: button))
+    tab.store(:local, "practice", none)
+    tab.visit("/")
+    expect order(tab).starts_with("1 2")
+    tab.store(:local, "traverse", saved)
+  }
+}
