@@ -58,6 +58,8 @@ The owner has settled these, beyond what SPEC.md says.
     position becomes Not known.
   - *Start over* clears the open station's observations, surface and position, and keeps its label.
     *New traverse* leaves just an empty station 1. These and removal can be undone.
+  - New traverse asks first, and says how many stations would go. Declining, or Escape, changes nothing. It doesn't
+    ask if it would change nothing.
   - Practice has no stations or position, and changes none.
 - **Undo goes back through a run of presses.** If you press Insert station, Remove station, Start over or New traverse
   while Undo is offered for one of them, it takes them all back, one at a time and newest first. Each step restores the
@@ -143,6 +145,9 @@ These are proved for any catalog and any observations, about the functions in si
 - **A practice outcrop** is of a unit in the catalog, and has one reading for each test. Its record
   allows them all, apart from a weathered color.
 
+It's also proved, of the whole page, that New traverse's clearing is only ever reached after a yes to a question.
+What the question says, and that no other button takes more than one station, are only tested.
+
 Where the proofs stop:
 
 - Saving, the offer of Undo, the buttons and all that's drawn aren't proved. They're in notebook.stet and the views, which
@@ -193,6 +198,7 @@ The page has been tried only in Chromium.
 - The offer of Undo lasts while you look at other stations, but not once you add one at the end or label one, close
   its notice or reload, or another tab changes or opens any. If a tab has slept through another's notes, its Undo
   changes nothing, and says why.
+- An earlier offer of Undo goes on running out while New traverse waits for your answer.
 - Start over in practice counts in a run of presses. Leaving a practice outcrop doesn't, so the next press replaces
   its offer.
 - Removing an inserted station doesn't bring back a position that its insertion cleared. Only Undo does.
@@ -207,8 +213,8 @@ The page has been tried only in Chromium.
 In site/src, rules/ has the plain functions and their claims, with lemmas in rules/proofs/. district/ has
 the catalog, notebook.stet has the state, and views/ and drawing/ have what's shown.
 
-It uses Stet's look, icons, data table, tabs, toasts and tooltips. It leaves out the dialog, since a
-sheet is a page of its own to link to and print; zoomable and panes, since the drawings and columns fit
+It uses Stet's look, icons, data table, dialog, tabs, toasts and tooltips. A sheet isn't a dialog, since it's
+a page of its own to link to and print. It leaves out zoomable and panes, since the drawings and columns fit
 the window; and the combobox, since every choice has to show its count. Stations are opened from a plain
 select and not from tabs, since 100 of those wouldn't fit a phone. The candidates are a plain list
 and not a data table, since they stay in the order of the column and the facets do the filtering.

@@ -26,6 +26,7 @@ view Page() {
   }
 
   <Hatchings/>
+  <dialog.ConfirmDialog/>
   <toasts.ToastList/>
   <tooltips.Tooltips/>
 

@@ -55,4 +55,10 @@ pub fn three_stations() -> BrowserTab {
   tab
 }
 
+// Presses a button, and accepts if it asks first.
+pub fn insist(tab: BrowserTab, button: Str) {
+  tab.click(button)
+  if tab.is_visible("Clear the traverse") { tab.click("Clear the traverse") }
+}
+
 pub fn notice(tab: BrowserTab) -> Text { tab.texts(css(".toast")).join(" | ") }

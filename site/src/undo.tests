@@ -3,7 +3,7 @@ import json
 import random
 import test_tabs { BrowserTab, css, open_tab, wait }
 import ./rules/traverse { Traverse }
-import ./steps { is_open, notice, observe, open_station, order, three_stations, ticked }
+import ./steps { insist, is_open, notice, observe, open_station, order, three_stations, ticked }
 import ./walks { traverse_of, walk }
 
 with test_tabs
@@ -60,7 +60,7 @@ fn press_any(tab: BrowserTab, edit dice: random.Rng) -> Text {
   if tab.is_enabled("Remove station") { buttons.push("Remove station") }
   if tab.is_visible("Start over") { buttons.push("Start over") }
   button = buttons[dice.below(buttons.size)]
-  tab.click(button)
+  insist(tab, button)
   button
 }
 

@@ -1,6 +1,6 @@
 // The question that New traverse asks.
-import test_tabs { BrowserTab, css, wait }
-import ../steps { is_open, order, three_stations, ticked }
+import test_tabs { BrowserTab, css, open_tab, wait }
+import ../steps { is_open, observe, order, pick, three_stations, ticked }
 
 with test_tabs
 
@@ -28,6 +28,49 @@ test "accepting clears the traverse, which can be undone even after an insertion
   tab.click("Undo")
   expect order(tab) == "1 2 3" and is_open(tab, 3)
   expect tab.texts(css("#advice h2")) == ["Sootwell Coal"] and not tab.is_visible("Undo")
+}
+
+test "it asks unless the traverse is just an empty station 1" {
+  tab = open_tab("/")
+  tab.click("New traverse")
+  expect question(tab) == "" and not tab.is_visible("Undo")
+  match each(0..4) {
+    0 => observe(tab, [:gray])
+    1 => pick(tab, "surface", "Weathered")
+    2 => tab.type("Label", "Ford")
+    else => {
+      tab.click("Insert station")
+      steps.open_station(tab, 1)
+      tab.click("Remove station")
+    }
+  }
+
+  expect question(tab) == ""
+  tab.click("New traverse")
+  expect question(tab).contains("1 station would go")
+}
+
+test "the question follows another tab's changes, and goes once there's nothing to clear" {
+  (tab, other) = (three_stations(), open_tab("/"))
+  tab.click("New traverse")
+  other.click("Next station")
+  expect question(tab).contains("4 stations would go")
+  if each(false, true) {
+    steps.insist(other, "New traverse")
+  } else {
+    other.click("Try a practice outcrop")
+  }
+
+  expect question(tab) == ""
+}
+
+test "declining leaves an earlier offer of Undo standing" {
+  tab = three_stations()
+  tab.click("Remove station")
+  tab.click("New traverse")
+  tab.press("escape")
+  tab.click("Undo")
+  expect order(tab) == "1 2 3"
 }
 
 test "no one press of any button takes more than one station" {

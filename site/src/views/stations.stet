@@ -1,6 +1,8 @@
 // The controls that open, label, add, insert and remove the stations of her traverse.
+import widgets/dialog
 import ../notebook
-import ../rules/traverse { Station }
+import ../rules/notes { Notes }
+import ../rules/traverse { Station, Traverse }
 import ./sheet_link { LogLink }
 
 pub view Stations(open: Station) {
@@ -43,11 +45,35 @@ pub view Stations(open: Station) {
       >
         "Remove station"
       </button>
-      <button class="small" on.click={notebook.new_traverse()}>"New traverse"</button>
+      <NewTraverse/>
       <LogLink class="button small">"Traverse log"</LogLink>
     </div>
   </section>
   <StorageTrouble/>
+}
+
+view NewTraverse() {
+  var is_asking = false
+  live count = notebook.traverse.stations.size
+  live is_new = notebook.traverse == Traverse(Notes())
+
+  // Another tab may add or remove stations before she answers.
+  task ask {
+    run while @is_asking
+    restart on @count, @is_new
+
+    is_accepted = not @is_new
+      and await dialog.confirm(
+        "Begin a new traverse?",
+        detail: "{@count.with_noun("station", "stations")} would go, with all that you noted there.",
+        accept: "Clear the traverse",
+        is_destructive: true,
+      )
+    @is_asking = false
+    if is_accepted { notebook.new_traverse() }
+  }
+
+  <button class="small" on.click={@is_asking = true}>"New traverse"</button>
 }
 
 fn name_of(station: Station) -> Text {

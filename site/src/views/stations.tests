@@ -1,5 +1,5 @@
 import test_tabs { BrowserTab, css, open_blank_tab, open_tab }
-import ../steps { add_station, observe, open_station, pick, shown, ticked }
+import ../steps { add_station, insist, observe, open_station, pick, shown, ticked }
 
 with test_tabs
 
@@ -74,7 +74,7 @@ test "New traverse can be undone, even after a second press" {
   tab = open_tab("/")
   tab.type("Label", "Ford")
   tab.click("Next station")
-  for _ in 0..2 { tab.click("New traverse") }
+  for _ in 0..2 { insist(tab, "New traverse") }
   expect listed(tab) == ["Station 1"] and tab.value("Label") == ""
   tab.click("Undo")
   expect listed(tab) == ["Station 1 · Ford", "Station 2"] and heading(tab) == "Station 2"
@@ -83,7 +83,7 @@ test "New traverse can be undone, even after a second press" {
 test "Undo goes away once it would erase a new station or label, from this tab or another" {
   tabs = [open_tab("/"), open_tab("/")]
   tabs[0].click("Next station")
-  tabs[0].click(each("Insert station", "Remove station", "New traverse"))
+  insist(tabs[0], each("Insert station", "Remove station", "New traverse"))
   expect tabs[0].is_visible("Undo")
   writer = tabs[each(0, 1)]
   if each(false, true) { writer.click("Next station") } else { writer.type("Label", "Ford") }
@@ -139,7 +139,7 @@ test "the notes that an earlier version saved are station 1, and practice change
   tab.click("End practice")
   tab.reload()
   if each(false, true) {
-    tab.click("New traverse")
+    insist(tab, "New traverse")
     expect listed(tab) == ["Station 1"] and ticked(tab) == ["Fresh"]
     tab.click("Undo")
   }
