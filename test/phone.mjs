@@ -1,0 +1,57 @@
+// A tab on an emulated touch phone, for the scripts beside this file.
+import { setTimeout as sleep } from "node:timers/promises";
+import { readRegister } from "./register.mjs";
+
+// This runs in the page, and gives a point that's `across` the way along a control.
+async function pointOf(selector, text, { across = 0.5, scroll = "center" }) {
+  const control = [...document.querySelectorAll(selector)].find((it) => it.textContent.startsWith(text));
+  if (scroll) control.scrollIntoView({ block: scroll, behavior: "instant" });
+  await Promise.all(document.getAnimations().map((animation) => animation.finished.catch(() => {})));
+  await new Promise((resolve) => requestAnimationFrame(() => requestAnimationFrame(resolve)));
+  const box = control.getBoundingClientRect();
+  return { x: box.x + box.width * across, y: box.y + box.height / 2 };
+}
+
+export async function openPhone(browser) {
+  const tab = await browser.openTab();
+  await tab.send("Emulation.setTouchEmulationEnabled", { enabled: true });
+  await tab.visit("/");
+
+  const slow = (rate) => tab.send("Emulation.setCPUThrottlingRate", { rate });
+  const find = (selector, text = "", options = {}) => tab.run(pointOf, selector, text, options);
+
+  async function begin(traverse, height = 844) {
+    await slow(1);
+    await tab.send("Emulation.setDeviceMetricsOverride", { width: 390, height, deviceScaleFactor: 1, mobile: true });
+    await tab.run((saved) => {
+      for (const key of ["practice", "practice-notes", "kit"]) localStorage.removeItem(key);
+      localStorage.setItem("traverse", saved);
+      scrollTo({ top: 0, behavior: "instant" });
+    }, JSON.stringify(traverse));
+    await tab.visit("/");
+  }
+
+  // `at` is when the finger came down, which may be well before the page hears of it.
+  function tap(point, at = Date.now()) {
+    return Promise.all([
+      tab.send("Input.dispatchTouchEvent", { type: "touchStart", touchPoints: [point], timestamp: at / 1000 }),
+      tab.send("Input.dispatchTouchEvent", { type: "touchEnd", touchPoints: [], timestamp: (at + 1) / 1000 }),
+    ]);
+  }
+
+  async function settled() {
+    await sleep(100);
+    await tab.run(() => new Promise((resolve) => requestIdleCallback(() => resolve())));
+    return tab.run(readRegister);
+  }
+
+  // A deliberate press, which she makes once she has had time to see the page.
+  async function press(...control) {
+    const point = await find(...control);
+    await sleep(600);
+    await tap(point);
+    return settled();
+  }
+
+  return { ...tab, slow, find, begin, tap, settled, press };
+}
