@@ -65,6 +65,11 @@ The owner has settled these, beyond what SPEC.md says.
   while Undo is offered for one of them, it takes them all back, one at a time and newest first. Each step restores the
   traverse and its open station, and offers the step before for ten more seconds. Whatever ends the offer ends it for
   all. While an insertion that cleared a position can be undone, the notice says so, and names that position's station.
+- **A double tap acts once** if its first half puts another control under your finger, however slow the phone. A tap
+  on another control is ignored if it's within 32 pixels of the last, and was made before that one's result had been on
+  the screen for half a second. That's the limit: a tap that's later or farther off counts, as does one after a swipe.
+  With a mouse, it's the second click of what the browser calls a double click. Every press of a control that stays in
+  place counts, as with Next station and Insert station, and so does every key.
 - **A position** says how a station lies against the one before, so the first has none. It's Not known, Same unit,
   Directly above or below, or Somewhere above or below, which include the same unit. A unit rests directly only on
   the next one down the column, or on any below it if its base is an unconformity. Faults aren't allowed for.
@@ -88,6 +93,7 @@ These must always hold along a traverse.
 - No two stations share a number, and a station's number never changes.
 - Pressing Undo until it's no longer offered leaves the traverse exactly as it was before the first of those presses,
   and never erases anything noted since, in any tab.
+- Within the limit above, a double tap never notes a reading that you didn't choose, or loses your notes for good.
 - A traverse that was saved before stations could be inserted opens as you left it.
 
 ## What's proved and what's tested
@@ -180,10 +186,12 @@ These are only tested:
 - That Undo goes back through drawn runs of presses, what its notice says meanwhile, and what ends its offer.
 - That an earlier version's traverse opens.
 - Saving, Undo in practice, two tabs at once, fitting a narrow window, and the layout of a printed sheet.
+- That a double tap acts once. test/double_taps.mjs slows an emulated phone 12 and 24 times, and test/late_taps.mjs
+  gives each kind of control a second tap that the page hears late.
 - That with 100 stations a choice or an insertion answers at once, and no row of the printed log is split between
   pages. test/largest_traverse.mjs tries these on the built site.
 
-The page has been tried only in Chromium.
+The page has been tried only in Chromium, and on phones only by emulation.
 
 ## Where the brief was silent
 

@@ -18,13 +18,13 @@ await withDevice(async (site, launch) => {
   // On a fast machine, twelve times slower can still be quick enough to hide a fault.
   for (const rate of [12, 24]) {
     console.log(`Slowed ${rate} times.`);
-    const doubleTap = async (...control) => {
-      const point = await phone.find(...control);
+    const tapBoth = async (first, second = first) => {
       await phone.slow(rate);
       const at = Date.now();
-      await Promise.all([phone.tap(point, at), sleep(200).then(() => phone.tap(point, at + 200))]);
+      await Promise.all([phone.tap(first, at), sleep(200).then(() => phone.tap(second, at + 200))]);
       return phone.settled();
     };
+    const doubleTap = async (...control) => tapBoth(await phone.find(...control));
 
     await phone.begin(threeStations);
     expect(await doubleTap("button", "Remove station"), { stations: "1 2", notice: /^Station 3 removed/ });
@@ -45,5 +45,10 @@ await withDevice(async (site, launch) => {
     await phone.begin(threeStations);
     expect(await doubleTap("button", "Next station"), { stations: "1 2 3 4 5" });
     expect(await doubleTap("button", "Insert station"), { stations: "1 2 3 4 7 6 5" });
+
+    // A quick tap on the neighboring button is no double tap.
+    const next = await phone.find("button", "Next station");
+    const remove = await phone.find("button", "Remove station", { scroll: null });
+    expect(await tapBoth(remove, next), { stations: "1 2 3 4 6 5 7", open: "Station 7" });
   }
 });

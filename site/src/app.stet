@@ -3,6 +3,7 @@ import site
 import widgets/dialog
 import widgets/toasts
 import widgets/tooltips
+import ./double_taps { DoubleTapGuard }
 import ./drawing/hatching { Hatchings }
 import ./notebook
 import ./views/log { LogScreen }
@@ -25,6 +26,7 @@ view Page() {
     if @is_away { @has_been_away = true } else if @has_been_away { await restore_focus() }
   }
 
+  <DoubleTapGuard/>
   <Hatchings/>
   <dialog.ConfirmDialog/>
   <toasts.ToastList/>
