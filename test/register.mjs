@@ -9,7 +9,11 @@ export const threeStations = {
   open_index: 2,
 };
 
-// This runs in the page.
+// These two run in the page.
+export function click(label) {
+  [...document.querySelectorAll("button, .option .name")].find((control) => control.textContent === label).click();
+}
+
 export function readRegister() {
   const texts = (selector) => [...document.querySelectorAll(selector)].map((element) => element.textContent);
   return {
