@@ -70,6 +70,9 @@ The owner has settled these, beyond what SPEC.md says.
   the screen for half a second. That's the limit: a tap that's later or farther off counts, as does one after a swipe.
   With a mouse, it's the second click of what the browser calls a double click. Every press of a control that stays in
   place counts, as with Next station and Insert station, and so does every key.
+- **A change to the traverse that's five seconds old outlasts a killed browser,** a removal included. A newer one may
+  be lost. What the crash took comes back a moment after the page opens, in place of anything that you note in that
+  moment. This needs the browser's IndexedDB, and doesn't cover your kit, practice, or a tab on an earlier version.
 - **A position** says how a station lies against the one before, so the first has none. It's Not known, Same unit,
   Directly above or below, or Somewhere above or below, which include the same unit. A unit rests directly only on
   the next one down the column, or on any below it if its base is an unconformity. Faults aren't allowed for.
@@ -94,7 +97,7 @@ These must always hold along a traverse.
 - Pressing Undo until it's no longer offered leaves the traverse exactly as it was before the first of those presses,
   and never erases anything noted since, in any tab.
 - Within the limit above, a double tap never notes a reading that you didn't choose, or loses your notes for good.
-- A traverse that was saved before stations could be inserted opens as you left it.
+- Whatever an earlier version saved opens as you left it.
 
 ## What's proved and what's tested
 
@@ -188,6 +191,7 @@ These are only tested:
 - Saving, Undo in practice, two tabs at once, fitting a narrow window, and the layout of a printed sheet.
 - That a double tap acts once. test/double_taps.mjs slows an emulated phone 12 and 24 times, and test/late_taps.mjs
   gives each kind of control a second tap that the page hears late.
+- That each kind of change outlasts a simulated crash. test/killed_browser.mjs kills a real Chromium.
 - That with 100 stations a choice or an insertion answers at once, and no row of the printed log is split between
   pages. test/largest_traverse.mjs tries these on the built site.
 
@@ -219,7 +223,8 @@ The page has been tried only in Chromium, and on phones only by emulation.
 ## The code
 
 In site/src, rules/ has the plain functions and their claims, with lemmas in rules/proofs/. district/ has
-the catalog, notebook.stet has the state, and views/ and drawing/ have what's shown.
+the catalog, notebook.stet has the state, and views/ and drawing/ have what's shown. spare.stet keeps the copy of the
+traverse that outlasts a crash, and double_taps.stet hears each press before the views do.
 
 It uses Stet's look, icons, data table, dialog, tabs, toasts and tooltips. A sheet isn't a dialog, since it's
 a page of its own to link to and print. It leaves out zoomable and panes, since the drawings and columns fit

@@ -10,12 +10,10 @@ fn on_disk(tab: BrowserTab) -> Map<Text, Text?> {
 
 // Gives the tab that she opens afterward.
 fn kill(tab: BrowserTab, written: Map<Text, Text?>) -> BrowserTab {
+  for key in tab.stored_keys(:local) { tab.store(:local, key, none, is_heard: false) }
+  for key, text in written { tab.store(:local, key, text, is_heard: false) }
   tab.close()
-  reopened = open_blank_tab()
-  for key in reopened.stored_keys(:local) { reopened.store(:local, key, none) }
-  for key, text in written { reopened.store(:local, key, text) }
-  reopened.visit("/")
-  reopened
+  open_tab("/")
 }
 
 // The open station, and the whole log.
@@ -92,4 +90,16 @@ test "a tab that still runs an earlier version shares the traverse, and its chan
   earlier = open_blank_tab()
   earlier.store(:local, "traverse", saved.replace(`"number":3`, `"number":7`))
   expect order(open_tab("/")) == "1 2 7"
+}
+
+test "a press in the moment before a crash's losses come back doesn't replace them" {
+  tab = three_stations()
+  (written, stale) = (on_disk(tab), tab.stored(:unsent, "spare"))
+  tab.click("Next station")
+  latest = tab.stored(:unsent, "spare")
+  tab.store(:unsent, "spare", stale)
+  reopened = kill(tab, written)
+  for _ in 0..each(0..3) { reopened.click("Insert station") }
+  reopened.store(:unsent, "spare", latest)
+  expect order(reopened) == "1 2 3 4" and not reopened.is_visible("Undo")
 }

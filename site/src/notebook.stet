@@ -12,6 +12,7 @@ import ./rules/outcrop { invent }
 import ./rules/position { Position }
 import ./rules/recheck
 import ./rules/traverse { Traverse, max_stations }
+import ./spare
 import ./wording
 
 live saved_traverse =
@@ -31,7 +32,7 @@ pub live traverse = @saved_traverse.value
 pub live is_unreadable =
   @saved_traverse.is_unreadable or (@saved_traverse.value is none and @lone_notes.is_unreadable)
 
-pub live is_unsaved = @saved_traverse.has_failed
+pub live is_unsaved = @saved_traverse.has_failed or spare.has_failed
 live open_number = @traverse.open_station().number
 
 // The station that the register speaks of. In practice there's none.
@@ -214,12 +215,21 @@ fn say_undo_is_too_late() {
 
 fn change_traverse<R: Owned>(change: pure fn(edit Traverse) -> R) -> R {
   shown = copy @traverse
-  @saved_traverse.change(saved => {
+  answer = @saved_traverse.change(saved => {
     var newest = saved.take() else shown
     outcome = change(edit newest)
     saved = newest
     outcome
   })
+
+  if not @saved_traverse.has_failed { spare.keep(@traverse) }
+  answer
+}
+
+// Puts back what a crash took.
+pub fn restore(recovered: Traverse) {
+  offer_undo.stop()
+  @saved_traverse.set(copy recovered)
 }
 
 pub fn count_after(choice: Choice) -> Size { narrowing.count_after(@placed, @notes, choice) }
