@@ -12,8 +12,9 @@ const types = { ".html": "text/html", ".js": "text/javascript", ".css": "text/cs
 
 // Gives `use` the site and a way to launch Chromium. Each launch has the same profile, as on one device.
 export async function withDevice(use) {
-  const site = { folder: process.env.SITE };
+  const site = { folder: process.env.SITE, hasSignal: true };
   const server = createServer(async (request, response) => {
+    if (!site.hasSignal) return request.socket.destroy();
     const path = new URL(request.url, site.url).pathname.replace(/\/$/, "/index.html");
     const body = await readFile(join(site.folder, path)).catch(() => null);
     response.writeHead(body ? 200 : 404, { "content-type": types[extname(path)] ?? "text/plain" }).end(body);
