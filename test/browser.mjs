@@ -12,11 +12,12 @@ const types = { ".html": "text/html", ".js": "text/javascript", ".css": "text/cs
 
 // Gives `use` the site and a way to launch Chromium. Each launch has the same profile, as on one device.
 export async function withDevice(use) {
-  const site = { folder: process.env.SITE, hasSignal: true };
+  const site = { folder: process.env.SITE, base: "", hasSignal: true };
   const server = createServer(async (request, response) => {
     if (!site.hasSignal) return request.socket.destroy();
     const path = new URL(request.url, site.url).pathname.replace(/\/$/, "/index.html");
-    const body = await readFile(join(site.folder, path)).catch(() => null);
+    const file = join(site.folder, path.slice(site.base.length));
+    const body = path.startsWith(site.base) ? await readFile(file).catch(() => null) : null;
     response.writeHead(body ? 200 : 404, { "content-type": types[extname(path)] ?? "text/plain" }).end(body);
   }).listen(0, "127.0.0.1");
   await once(server, "listening");
@@ -80,7 +81,7 @@ function tabOf(site, send) {
   }
 
   async function visit(address, awaited = "#stations") {
-    const { errorText } = await send("Page.navigate", { url: site.url + address });
+    const { errorText } = await send("Page.navigate", { url: site.url + site.base + address });
     assert(!errorText, `${address} didn't open: ${errorText}`);
     await until(() => run((selector) => document.querySelector(selector) !== null, awaited), `${address} is drawn`);
   }
