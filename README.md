@@ -21,6 +21,16 @@ observations of its own, and yours are back when it ends. Starting over clears t
 leaving a practice outcrop clears its own. These, Insert station, Remove station and New traverse can be
 undone for ten seconds, until you note something new. After several in a row, Undo goes back through them.
 
+After one visit, the register, the log and every sheet open and work with no signal. For that:
+
+- The site has to be served over https, or from localhost, with its sw.js. The browser has to allow service workers,
+  which some don't in a private window.
+- That visit has to last the few seconds that the page takes to keep a copy of itself.
+- The browser mustn't have cleared the site's data since. Safari may after a week of use without a visit.
+
+A newer version arrives the next time that you open or reload the page with a good signal, and is then the one that's
+kept. So the host shouldn't let browsers cache index.html or sw.js without checking them.
+
     stet run --watch    # serves the page, and needs Node 22.15 or later
     stet test --scripts # some tests need Chromium
     stet prove
@@ -192,6 +202,8 @@ These are only tested:
 - That a double tap acts once. test/double_taps.mjs slows an emulated phone 12 and 24 times, and test/late_taps.mjs
   gives each kind of control a second tap that the page hears late.
 - That each kind of change outlasts a simulated crash. test/killed_browser.mjs kills a real Chromium.
+- That every address opens with no network, in a folder too, and that a newer version takes the old one's place.
+  test/no_signal.mjs tries these.
 - That with 100 stations a choice or an insertion answers at once, and no row of the printed log is split between
   pages. test/largest_traverse.mjs tries these on the built site.
 

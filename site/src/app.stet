@@ -11,7 +11,10 @@ import ./views/register { Register }
 import ./views/sheet { SheetScreen }
 import ./views/sheet_link { restore_focus }
 
-const config = site.Config { base: "./" }
+const config = site.Config {
+  base: "./",
+  offline: site.Offline { routes: ["", "index.html"], files: ["icon.svg"] },
+}
 
 claim before notebook.new_traverse() { dialog.confirm returned true }
 
