@@ -26,6 +26,20 @@ test "a double click on Insert station says what it cleared, and both insertions
   expect notice(tab) == ""
 }
 
+test "the notice lists every position that the earlier insertions cleared" {
+  tab = open_tab("/")
+  for _ in 0..3 { steps.add_station(tab, "Same unit", []) }
+  for number in [2, 1, 4, 3] {
+    open_station(tab, number)
+    tab.click("Insert station")
+  }
+
+  tab.click("Remove station")
+  expect tab.is_visible(
+    "Station 8 removed. After earlier insertions, station 2's, station 4's and station 3's positions are now Not known"
+  )
+}
+
 test "an observation ends the offer of the removal before" {
   tab = three_stations()
   tab.click("Remove station")

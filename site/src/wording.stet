@@ -51,7 +51,11 @@ pub fn undoable(steps: [Step]) -> Text {
   match owners {
     [] => newest
     [owner] => "{newest}. After an earlier insertion, {owner} position is now Not known"
-    else => "{newest}. After earlier insertions, {owners.join(" and ")} positions are now Not known"
+    else => {
+      last = owners.size - 1
+      listed = "{owners[..last].join(", ")} and {owners[last]}"
+      "{newest}. After earlier insertions, {listed} positions are now Not known"
+    }
   }
 }
 
