@@ -50,10 +50,10 @@ await withDevice(async (site, launch) => {
       await phone.run(isUnderFingerStill, point);
       const at = Date.now();
       await phone.tap(point, at);
+      await sleep(600);
       const once = await phone.settled();
       if (await phone.run(isUnderFingerStill, point)) continue;
 
-      await sleep(600);
       await phone.tap({ x: point.x + 6, y: point.y - 4 }, at + 200);
       if (!isDeepStrictEqual(await phone.settled(), once)) faults.push(name);
       tried += 1;

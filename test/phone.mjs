@@ -12,8 +12,23 @@ async function pointOf(selector, text, { across = 0.5, scroll = "center" }) {
   return { x: box.x + box.width * across, y: box.y + box.height / 2 };
 }
 
+// A tap's mouse events come a little after the finger lifts, and none come on a disabled button.
+function followTaps() {
+  let lifted = 0;
+  let heard = 0;
+  addEventListener("touchend", () => (lifted += 1), true);
+  addEventListener("mousedown", () => (heard += 1), true);
+  window.tapsHandled = async () => {
+    for (let tries = 0; heard < lifted && tries < 100; tries++) await new Promise((go) => setTimeout(go, 20));
+    heard = lifted;
+    await new Promise((resolve) => requestIdleCallback(resolve));
+  };
+}
+
 export async function openPhone(browser) {
   const tab = await browser.openTab();
+  await tab.send("Page.enable");
+  await tab.send("Page.addScriptToEvaluateOnNewDocument", { source: `(${followTaps})()` });
   await tab.send("Emulation.setTouchEmulationEnabled", { enabled: true });
   await tab.visit("/");
 
@@ -40,8 +55,7 @@ export async function openPhone(browser) {
   }
 
   async function settled() {
-    await sleep(100);
-    await tab.run(() => new Promise((resolve) => requestIdleCallback(() => resolve())));
+    await tab.run(() => window.tapsHandled());
     return tab.run(readRegister);
   }
 
