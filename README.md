@@ -38,7 +38,7 @@ kept. So the host shouldn't let browsers cache index.html or sw.js without check
 
 ## Its rules
 
-The owner has settled these, beyond what SPEC.md says.
+The owner has settled these, beyond what SPEC.md says. The questions in REVIEWS.md are settled too, as the page behaves.
 
 - **"None found" rules out no unit,** since fossils are easily missed. It's still an observation, and
   fossils then count as tried, but it's never a reason against a unit or something to recheck. So with a
@@ -79,7 +79,8 @@ The owner has settled these, beyond what SPEC.md says.
   on another control is ignored if it's within 32 pixels of the last, and was made before that one's result had been on
   the screen for half a second. That's the limit: a tap that's later or farther off counts, as does one after a swipe.
   With a mouse, it's the second click of what the browser calls a double click. Every press of a control that stays in
-  place counts, as with Next station and Insert station, and so does every key.
+  place counts, as with Next station and Insert station, unless a notice has covered it. So does every key.
+  The page can't see a first tap that's on one of the browser's own menus, such as the list of stations.
 - **A change to the traverse that's five seconds old outlasts a killed browser,** a removal included. A newer one may
   be lost. What the crash took comes back a moment after the page opens, in place of anything that you note in that
   moment. This needs the browser's IndexedDB, and doesn't cover your kit, practice, or a tab on an earlier version.
