@@ -1,6 +1,6 @@
 // A browser that's killed may lose its latest saves to the :local area, but none to :unsent.
 import test_tabs { BrowserTab, css, open_blank_tab, open_tab }
-import ./steps { insist, observe, open_station, order, pick, three_stations, ticked }
+import ./steps { insist, observe, open_station, order, pick, read_log, three_stations, ticked }
 
 with test_tabs
 
@@ -17,13 +17,7 @@ fn kill(tab: BrowserTab, written: Map<Text, Text?>) -> BrowserTab {
 }
 
 // The open station, and the whole log.
-fn work(tab: BrowserTab) -> List<Text> {
-  open = tab.texts(css("#stations h2"))
-  tab.click("Traverse log")
-  rows = tab.texts(css("td"))
-  tab.click("Back to the register")
-  open + rows
-}
+fn work(tab: BrowserTab) -> List<Text> { tab.texts(css("#stations h2")) + read_log(tab) }
 
 type Change = reading | surface | position | label | withdrawal | opening | undo | button(Text)
 

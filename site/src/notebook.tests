@@ -2,7 +2,7 @@
 import random
 import test_tabs { BrowserTab, open_tab, wait }
 import ./rules/field_tests { Reading }
-import ./steps { observe, pick, ticked }
+import ./steps { observe, pick, saved_traverse, ticked }
 
 with test_tabs
 
@@ -52,7 +52,7 @@ test "nothing that she does in practice changes her own observations" {
   tabs = [open_tab("/"), open_tab("/")]
   var current = 0
   steps.add_station(tabs[current], "Same unit", [:gray, :hard])
-  saved = tabs[current].stored(:local, "traverse")
+  saved = saved_traverse(tabs[current])
   tabs[current].click("Try a practice outcrop")
   for _ in 0..25 {
     tab = tabs[current]
@@ -74,5 +74,5 @@ test "nothing that she does in practice changes her own observations" {
     expect ticked(tab) == ["Fresh", "Same unit", "Gray", "Scratches steel"]
   }
 
-  expect tabs[current].stored(:local, "traverse") == saved
+  expect saved_traverse(tabs[current]) == saved
 }

@@ -1,6 +1,8 @@
 // Steps and questions that the page tests share.
-import test_tabs { BrowserTab, css, open_tab }
+import json
+import test_tabs { BrowserTab, css, open_blank_tab, open_tab }
 import ./rules/field_tests { Reading }
+import ./rules/traverse { Traverse }
 
 pub fn pick(tab: BrowserTab, facet: Str, label: Str) {
   tab.click(css("#facet-{facet} .name", text: label))
@@ -11,6 +13,8 @@ pub fn observe(tab: BrowserTab, readings: [Reading]) {
 }
 
 pub fn shown(tab: BrowserTab) -> List<Text> { tab.texts(css(".candidate .code")) }
+
+pub fn advice_heading(tab: BrowserTab) -> Text { tab.texts(css("#advice h2")).join("") }
 
 // Follows each link in the advice and comes back, and gives the heading of the sheet that it
 // opened.
@@ -29,6 +33,10 @@ pub fn ticked(tab: BrowserTab) -> List<Text> {
   tab.texts(css(".option:not(.untried) input:checked + .name"))
 }
 
+pub fn position_counts(tab: BrowserTab) -> Text {
+  tab.texts(css("#facet-position .count")).join(" ")
+}
+
 pub fn open_station(tab: BrowserTab, number: Int) { tab.type("Open station", "{number}") }
 
 pub fn add_station(tab: BrowserTab, position: Str, readings: [Reading]) {
@@ -37,10 +45,11 @@ pub fn add_station(tab: BrowserTab, position: Str, readings: [Reading]) {
   observe(tab, readings)
 }
 
+// The stations' names, with their labels.
+pub fn listed(tab: BrowserTab) -> List<Text> { tab.texts(css("#stations option")) }
+
 // The stations' numbers, in the order of their list.
-pub fn order(tab: BrowserTab) -> Text {
-  tab.texts(css("#stations option")).map(name => name.words().list()[1]).join(" ")
-}
+pub fn order(tab: BrowserTab) -> Text { listed(tab).map(name => name.words().list()[1]).join(" ") }
 
 pub fn is_open(tab: BrowserTab, number: Int) -> Bool {
   tab.texts(css("#stations h2")) == ["Station {number}"] and tab.value("Open station") == "{number}"
@@ -62,3 +71,31 @@ pub fn insist(tab: BrowserTab, button: Str) {
 }
 
 pub fn notice(tab: BrowserTab) -> Text { tab.texts(css(".toast")).join(" | ") }
+
+// Gives each row of the log. From the register, this goes to the log and comes back.
+pub fn read_log(tab: BrowserTab) -> List<Text> {
+  is_at_register = tab.is_visible(css("#stations"))
+  if is_at_register { tab.click("Traverse log") }
+  rows = tab.texts(css("td")).chunks(5).map(cells => cells.join(" | "))
+  if is_at_register { tab.click("Back to the register") }
+  rows
+}
+
+// Saves a traverse as another tab would. A tab that's frozen doesn't hear of it.
+pub fn store_traverse(tab: BrowserTab, traverse: Traverse, is_heard: Bool = true) {
+  tab.store(:local, "traverse", json.encode(traverse), is_heard: is_heard)
+}
+
+pub fn saved_traverse(tab: BrowserTab) -> Traverse {
+  text = tab.stored(:local, "traverse") else panic("nothing was saved")
+  traverse = json.decode<Traverse>(text)
+  expect json.encode(traverse) == text  // So equal traverses were saved as equal texts.
+  traverse
+}
+
+pub fn open_with(traverse: Traverse, address: Str = "/") -> BrowserTab {
+  tab = open_blank_tab()
+  store_traverse(tab, traverse)
+  tab.visit(address)
+  tab
+}

@@ -1,9 +1,11 @@
 // Undo, after several presses in a row.
-import json
 import random
 import test_tabs { BrowserTab, css, open_tab, wait }
 import ./rules/traverse { Traverse }
-import ./steps { insist, is_open, notice, observe, open_station, order, three_stations, ticked }
+import ./steps {
+  insist, is_open, notice, observe, open_station, order, saved_traverse, store_traverse,
+  three_stations, ticked,
+}
 import ./walks { traverse_of, walk }
 
 with test_tabs
@@ -56,16 +58,12 @@ test "an observation ends the offer of the removal before" {
 test "Undo doesn't erase what another tab noted while this one was frozen" {
   tab = three_stations()
   tab.click("Remove station")
-  saved = tab.stored(:local, "traverse") else panic("nothing was saved")
-  noted = saved.replace(`"label":""`, `"label":"Ford"`)
-  tab.store(:local, "traverse", noted, is_heard: false)
+  var noted = saved_traverse(tab)
+  for number in [1, 2] { noted.set_label(number, "Ford") }
+  store_traverse(tab, noted, is_heard: false)
   tab.click("Undo")
-  expect tab.stored(:local, "traverse") == noted and tab.value("Label") == "Ford"
+  expect saved_traverse(tab) == noted and tab.value("Label") == "Ford"
   expect not tab.is_visible("Undo")
-}
-
-fn saved_in(tab: BrowserTab) -> Traverse {
-  json.decode<Traverse>(tab.stored(:local, "traverse") else panic("nothing was saved"))
 }
 
 // Presses one of the four buttons, if it's there to press, and gives its label.
@@ -86,12 +84,12 @@ test "Undo goes back through any run of presses, and tells of each position that
   seed = u32(each(0..8))
   var dice = random.new(seed), owed = List<Owed>()
   tab = open_tab("/")
-  tab.store(:local, "traverse", json.encode(traverse_of(walk(seed, 5))))
+  store_traverse(tab, traverse_of(walk(seed, 5)))
   for turn in 0..24 {
     // Each offer has ten seconds of its own, and outlasts a look at another station.
-    stations = saved_in(tab).stations
+    stations = saved_traverse(tab).stations
     open_station(tab, stations[dice.below(stations.size)].number)
-    before = saved_in(tab)
+    before = saved_traverse(tab)
     if turn < 12 and dice.below(4) > 0 {
       is_insertion = press_any(tab, edit dice) == "Insert station"
       was_open = before.open_station()
@@ -101,11 +99,11 @@ test "Undo goes back through any run of presses, and tells of each position that
         none
       }
 
-      if saved_in(tab) == before { continue }
+      if saved_traverse(tab) == before { continue }
       owed.push(Owed { before, cleared })
     } else if owed.pop() is some(newest) {
       tab.click("Undo")
-      expect saved_in(tab) == newest.before
+      expect saved_traverse(tab) == newest.before
     } else if turn >= 12 {
       break
     }
@@ -153,17 +151,17 @@ test "whatever ends the offer ends it for every press, and a later press doesn't
     :other_tab_notes => observe(open_tab("/"), [:gray])
     :other_tab_opens => open_station(open_tab("/"), 1)
     :missed_change => {
-      var changed = saved_in(tab)
+      var changed = saved_traverse(tab)
       changed.set_label(1, "Ford")
-      tab.store(:local, "traverse", json.encode(changed), is_heard: false)
+      store_traverse(tab, changed, is_heard: false)
     }
   }
 
   expect tab.is_visible("Undo") == (ending == :missed_change)
-  kept = saved_in(tab)
+  kept = saved_traverse(tab)
   tab.click("Insert station")
   tab.click("Undo")
-  expect saved_in(tab) == kept and not tab.is_visible("Undo")
+  expect saved_traverse(tab) == kept and not tab.is_visible("Undo")
 }
 
 test "Start over in practice is among the presses, but leaving practice isn't" {

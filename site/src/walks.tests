@@ -39,8 +39,9 @@ pub fn out_of_order(take stops: List<Stop>, seed: u32) -> List<Stop> {
   stops
 }
 
-// Makes the stations in the order of their numbers, which run from 1. The highest is left open.
-pub fn traverse_of(stops: [Stop]) -> Traverse {
+// Makes the stations in the order of their numbers, which run from 1. The highest is left open,
+// unless `open` is the number of another.
+pub fn traverse_of(stops: [Stop], open: Int? = none) -> Traverse {
   var traverse = Traverse(Notes())
   for number in 2..=stops.size {
     at = stops.find_where(stop => stop.number == number) else panic("a number is missing")
@@ -59,5 +60,6 @@ pub fn traverse_of(stops: [Stop]) -> Traverse {
     }
   }
 
+  if open is some(number) { traverse.open(number) }
   traverse
 }

@@ -1,10 +1,8 @@
 // Worked examples of the Position facet, and of what a position does to both of its stations.
 import test_tabs { BrowserTab, css, open_tab }
-import ../steps { add_station, observe, open_station, pick, shown, ticked }
+import ../steps { add_station, listed, observe, open_station, pick, position_counts, shown, ticked }
 
 with test_tabs
-
-fn position_counts(tab: BrowserTab) -> Text { tab.texts(css("#facet-position .count")).join(" ") }
 
 fn rechecks(tab: BrowserTab) -> List<Text> {
   List.filled_by(tab.count(css(".recheck")), i => {
@@ -53,7 +51,7 @@ test "a station is narrowed from both sides, and its removal forgets the positio
   open_station(tab, 2)
   tab.click("Remove station")
   tab.click("Next station")
-  expect tab.texts(css("#stations option")) == ["Station 1", "Station 3", "Station 4"]
+  expect listed(tab) == ["Station 1", "Station 3", "Station 4"]
 }
 
 test "a position that can't hold is to be rechecked at both stations, and withdrawn at either" {

@@ -1,8 +1,12 @@
 // Inserting a station that she missed, as the page shows it.
-import json
 import test_tabs { BrowserTab, css, open_tab }
+import ../district/catalog
 import ../model { Stop }
-import ../steps { add_station, is_open, observe, open_station, order, pick, shown, ticked }
+import ../rules/samples { codes }
+import ../steps {
+  add_station, is_open, observe, open_station, order, pick, position_counts, read_log,
+  saved_traverse, shown, store_traverse, ticked,
+}
 import ../walks { traverse_of, walk }
 
 with test_tabs
@@ -11,17 +15,7 @@ fn lies_against(tab: BrowserTab, number: Int) -> Bool {
   tab.has_text(css("#position-help"), "against station {number}.")
 }
 
-fn position_counts(tab: BrowserTab) -> Text { tab.texts(css("#facet-position .count")).join(" ") }
-
 fn names(tab: BrowserTab) -> List<Text> { tab.texts(css(".candidate a")) }
-
-// Gives each row's station, position and result, and comes back to the register.
-fn read_log(tab: BrowserTab) -> List<Text> {
-  tab.click("Traverse log")
-  rows = tab.texts(css("td")).chunks(5).map(cells => "{cells[0]} | {cells[1]} | {cells[4]}")
-  tab.click("Back to the register")
-  rows
-}
 
 test "an inserted station lies against the one before, and the following one against it" {
   tab = open_tab("/")
@@ -37,9 +31,9 @@ test "an inserted station lies against the one before, and the following one aga
   expect lies_against(tab, 3) and position_counts(tab) == "1 0 1 1 1 1"
   pick(tab, "position", "Directly above")
   expect read_log(tab) == [
-    "Station 1 | First station | Quernby Grit",
-    "Station 3 | Directly above station 1 | Crocker Fireclay by position",
-    "Station 2 | Directly above station 3 | Sootwell Coal",
+    "Station 1 | First station | Fresh | Color: buff Grain size: coarse | Quernby Grit",
+    "Station 3 | Directly above station 1 | Fresh | Nothing noted | Crocker Fireclay by position",
+    "Station 2 | Directly above station 3 | Fresh | Color: black Fossils: plants | Sootwell Coal",
   ]
 }
 
@@ -50,7 +44,8 @@ test "a station that's inserted before the first is now the first" {
   tab.click("Insert station")
   expect order(tab) == "2 1" and is_open(tab, 2)
   expect tab.value("Label") == "" and tab.count(css("#facet-position")) == 0
-  expect read_log(tab)[0].starts_with("Station 2 | First station | 24 units")
+  expect read_log(tab)[0]
+    .starts_with("Station 2 | First station | Fresh | Nothing noted | 24 units")
   open_station(tab, 1)
   expect tab.value("Label") == "Below the weir" and ticked(tab) == ["Fresh", "Coarse", "Brisk fizz"]
   expect lies_against(tab, 2)
@@ -83,18 +78,18 @@ test "the other stations keep their positions, and Undo lasts through a look at 
   add_station(tab, "Not known", [:black, :plants])
   add_station(tab, "Same unit", [])
   open_station(tab, 3)
-  saved = tab.stored(:local, "traverse")
+  saved = saved_traverse(tab)
   tab.click("Insert station")
-  expect read_log(tab).map(row => row.cut(':').0) == [
-    "Station 1 | First station | Quernby Grit",
-    "Station 2 | Directly below station 1 | Lantern Shale by position",
-    "Station 5 | Not known | 24 units",
-    "Station 3 | Not known | Sootwell Coal",
-    "Station 4 | Same unit as station 3 | Sootwell Coal by position",
+  expect read_log(tab) == [
+    "Station 1 | First station | Fresh | Color: buff Grain size: coarse | Quernby Grit",
+    "Station 2 | Directly below station 1 | Fresh | Nothing noted | Lantern Shale by position",
+    "Station 5 | Not known | Fresh | Nothing noted | 24 units: {codes(catalog.units).join(", ")}",
+    "Station 3 | Not known | Fresh | Color: black Fossils: plants | Sootwell Coal",
+    "Station 4 | Same unit as station 3 | Fresh | Nothing noted | Sootwell Coal by position",
   ]
 
   tab.click("Undo")
-  expect order(tab) == "1 2 3 4" and is_open(tab, 3) and tab.stored(:local, "traverse") == saved
+  expect order(tab) == "1 2 3 4" and is_open(tab, 3) and saved_traverse(tab) == saved
 }
 
 test "the position of a following station with a lower number can be rechecked and withdrawn" {
@@ -122,16 +117,16 @@ test "the hundredth station can be inserted, and then both buttons refuse and ch
   set_time_limit(120s)
   tab = open_tab("/")
   stops = List.filled_by(99, at => Stop { number: at + 1 })
-  tab.store(:local, "traverse", json.encode(traverse_of(stops)))
+  store_traverse(tab, traverse_of(stops))
   open_station(tab, 50)
   tab.click("Insert station")
   expect order(tab).contains(" 49 100 50 ") and is_open(tab, 100)
-  saved = tab.stored(:local, "traverse")
+  saved = saved_traverse(tab)
   tab.click(each("Insert station", "Next station"))
   expect tab.is_visible(
     "A traverse holds at most 100 stations. Remove one, or begin a new traverse."
   )
-  expect tab.stored(:local, "traverse") == saved
+  expect saved_traverse(tab) == saved
   tab.click("Undo")
   expect order(tab).contains(" 49 50 ") and is_open(tab, 50)
 }
@@ -152,15 +147,14 @@ test "a position that the new station comes between is cleared, and the notice s
 
 test "wherever a station is inserted, Undo leaves the traverse exactly as it was" {
   seed = each(0..8)
-  var traverse = traverse_of(walk(u32(seed), 4))
-  traverse.open(seed % 4 + 1)
+  var traverse = traverse_of(walk(u32(seed), 4), open: seed % 4 + 1)
   traverse.set_label(seed % 4 + 1, "Ford")
   tab = open_tab("/")
-  tab.store(:local, "traverse", json.encode(traverse))
+  store_traverse(tab, traverse)
   tab.click("Insert station")
   expect is_open(tab, 5)
   tab.click("Undo")
-  expect tab.stored(:local, "traverse") == json.encode(traverse)
+  expect saved_traverse(tab) == traverse
 }
 
 test "two tabs that both insert get different numbers, and neither can undo the other's" {

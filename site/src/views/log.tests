@@ -1,35 +1,25 @@
-import json
-import test_tabs { BrowserTab, css, open_blank_tab, open_tab }
+import test_tabs { BrowserTab, css, open_tab }
 import ../model { Stop, model_at }
 import ../rules/samples { codes }
-import ../steps { add_station, observe, open_station, pick, shown, ticked }
+import ../steps {
+  add_station, observe, open_station, open_with, pick, position_counts, read_log, shown, ticked,
+}
 import ../walks { out_of_order, traverse_of, walk }
 
 with test_tabs
 
 fn results(tab: BrowserTab) -> List<Text> { tab.texts(css(".finding")) }
 
-fn rows(tab: BrowserTab) -> List<Text> {
-  tab.texts(css("td")).chunks(5).map(cells => cells.join(" | "))
-}
-
-fn open_with(stops: [Stop], address: Str) -> BrowserTab {
-  tab = open_blank_tab()
-  tab.store(:local, "traverse", json.encode(traverse_of(stops)))
-  tab.visit(address)
-  tab
-}
-
 test "narrowing passes back along the traverse, and the log says which units are by position" {
   tab = open_tab("/")
   tab.click("Next station")
-  expect tab.texts(css("#facet-position .count")).join(" ") == "24 24 23 23 24 24"
+  expect position_counts(tab) == "24 24 23 23 24 24"
   pick(tab, "position", "Directly above")
   tab.type("Label", "Ford")
   pick(tab, "surface", "Weathered")
   add_station(tab, "Directly above", [:coarse, :buff])
   tab.click("Traverse log")
-  expect rows(tab) == [
+  expect read_log(tab) == [
     "Station 1 | First station | Fresh | Nothing noted | Tindle Chert by position",
     "Station 2 Ford | Directly above station 1 | Weathered | Nothing noted | Lantern Shale by position",
     "Station 3 | Directly above station 2 | Fresh | Color: buff Grain size: coarse | Quernby Grit",
@@ -82,13 +72,13 @@ test "the log's results are the model's" {
     several => "{several.size} units: {codes(several).join(", ")}"
   })
 
-  tab = open_with(stops, "/?page=log")
+  tab = open_with(traverse_of(stops), "/?page=log")
   expect results(tab) == expected
   expect tab.texts(css(".row-link")) == stops.map(stop => "Station {stop.number}")
 }
 
 test "by keyboard, Back returns to the log's link, and a row opens its station" {
-  tab = open_with(walk(3, 3), "/")
+  tab = open_with(traverse_of(walk(3, 3)))
   tab.press_in("Traverse log", "enter")
   tab.press_in("Back to the register", "enter")
   expect tab.is_focused("Traverse log") and tab.value("Open station") == "3"
@@ -99,7 +89,7 @@ test "by keyboard, Back returns to the log's link, and a row opens its station" 
 }
 
 test "a row opens its station even during practice" {
-  tab = open_with(walk(3, 3), "/")
+  tab = open_with(traverse_of(walk(3, 3)))
   tab.click("Try a practice outcrop")
   tab.visit("/?page=log")
   tab.click(css(".row-link", text: "Station 2"))
@@ -107,7 +97,7 @@ test "a row opens its station even during practice" {
 }
 
 test "the stations' controls and the log fit the window, and all of a row opens its station" {
-  tab = open_with(walk(3, 9), "/")
+  tab = open_with(traverse_of(walk(3, 9)))
   tab.resize(each(340, 700, 800), 700)
   tab.paste("Label", "Weir".repeat(40))
   expect not tab.overflows_horizontally(css("html"))
@@ -122,7 +112,7 @@ test "the stations' controls and the log fit the window, and all of a row opens 
 test "a traverse stops at 100 stations, and its log prints them all" {
   set_time_limit(120s)
   followers = List.filled_by(98, at => Stop { number: at + 2, position: :same })
-  tab = open_with([Stop { number: 1 }] + followers, "/")
+  tab = open_with(traverse_of([Stop { number: 1 }] + followers))
   add_station(tab, "Same unit", [])
   tab.click("Next station")
   expect tab.is_visible(

@@ -1,6 +1,9 @@
 // The question that New traverse asks.
 import test_tabs { BrowserTab, css, open_tab, wait }
-import ../steps { is_open, observe, order, pick, three_stations, ticked }
+import ../steps {
+  advice_heading, is_open, observe, order, pick, saved_traverse, store_traverse, three_stations,
+  ticked,
+}
 
 with test_tabs
 
@@ -8,12 +11,12 @@ fn question(tab: BrowserTab) -> Text { tab.texts(css("dialog")).join("") }
 
 test "New traverse asks first, and declining changes nothing" {
   tab = three_stations()
-  saved = tab.stored(:local, "traverse")
+  saved = saved_traverse(tab)
   tab.click("New traverse")
   expect order(tab) == "1 2 3" and question(tab).contains("3 stations would go")
   wait(1m)
   if each(false, true) { tab.press("escape") } else { tab.click("Cancel") }
-  expect question(tab) == "" and tab.stored(:local, "traverse") == saved
+  expect question(tab) == "" and saved_traverse(tab) == saved
   expect is_open(tab, 3) and tab.is_focused("New traverse") and not tab.is_visible("Undo")
 }
 
@@ -27,7 +30,7 @@ test "accepting clears the traverse, which can be undone even after an insertion
   expect order(tab) == "1" and ticked(tab) == ["Fresh"]
   tab.click("Undo")
   expect order(tab) == "1 2 3" and is_open(tab, 3)
-  expect tab.texts(css("#advice h2")) == ["Sootwell Coal"] and not tab.is_visible("Undo")
+  expect advice_heading(tab) == "Sootwell Coal" and not tab.is_visible("Undo")
 }
 
 test "it asks unless the traverse is just an empty station 1" {
@@ -76,12 +79,12 @@ test "declining leaves an earlier offer of Undo standing" {
 test "no one press of any button takes more than one station" {
   set_time_limit(120s)
   tab = three_stations()
-  saved = tab.stored(:local, "traverse")
+  saved = saved_traverse(tab)
   for button in tab.texts(css("button")) {
     tab.click(css("button", text: button))
     tab.store(:local, "practice", none)
     tab.visit("/")
     expect order(tab).starts_with("1 2")
-    tab.store(:local, "traverse", saved)
+    store_traverse(tab, saved)
   }
 }

@@ -5,7 +5,7 @@ import ../model { Bound, Mistakes, Model, Stop, can_give, model_at, placing, rec
 import ../rules/field_tests { FieldTest, Reading, Tool }
 import ../rules/notes { Surface }
 import ../rules/samples { codes }
-import ../steps { shown, ticked }
+import ../steps { saved_traverse, shown, store_traverse, ticked }
 import ../walks { out_of_order, traverse_of, walk }
 import ../rules/position { Position }
 
@@ -47,7 +47,7 @@ fn expect_station(stops: [Stop], at: Int, kit: List<Tool>) {
   model = model_at(stops, at)
   tab = open_tab("/")
   tab.store(:local, "kit", json.encode(kit))
-  tab.store(:local, "traverse", as_saved(stops, at))
+  store_traverse(tab, traverse_of(stops, open: stops[at].number))
 
   expect_units(tab, model)
   expect_caveats(tab, model, kit)
@@ -56,12 +56,6 @@ fn expect_station(stops: [Stop], at: Int, kit: List<Tool>) {
   expect_missed_tool(tab, model, kit)
   expect_rechecks(tab, model, at)
   expect_withdrawal(tab, stops, at)
-}
-
-fn as_saved(stops: [Stop], at: Int) -> Text {
-  var traverse = traverse_of(stops)
-  traverse.open(stops[at].number)
-  json.encode(traverse)
 }
 
 fn expect_units(tab: BrowserTab, model: Model) {
@@ -191,7 +185,7 @@ fn expect_withdrawal(tab: BrowserTab, stops: [Stop], at: Int) {
   mended[at].notes = stops[at].notes.forgetting(doubt.tests)
   for owner in doubt.owners { mended = placing(mended, owner, :unknown) }
   expect_facets(tab, mended, at)
-  expect tab.stored(:local, "traverse") == as_saved(mended, at)
+  expect saved_traverse(tab) == traverse_of(mended, open: stops[at].number)
 }
 
 fn withdraw_button(model: Model, doubt: Mistakes) -> Text {

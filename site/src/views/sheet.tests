@@ -1,8 +1,7 @@
-import json
 import test_tabs { BrowserTab, css, open_tab, role }
 import ../model { Model, Stop }
 import ../rules/field_tests { Reading }
-import ../steps { add_station, observe, pick, shown }
+import ../steps { add_station, observe, open_with, pick, shown }
 import ../walks { traverse_of }
 
 with test_tabs
@@ -169,13 +168,8 @@ test "a sheet that's ruled out by both positions and several readings prints on 
     readings: [:black, :very_fine, :thin_beds, :plants, :no_fizz, :firm, :blocky, :no_pull],
   }
 
-  var traverse = traverse_of(
-    [Stop { number: 1, notes: coal }]
-      + List.filled_by(2, at => Stop { number: at + 2, notes: coal, position: :same })
-  )
-  traverse.open(2)
-  tab = open_tab("/")
-  tab.store(:local, "traverse", json.encode(traverse))
+  followers = List.filled_by(2, at => Stop { number: at + 2, notes: coal, position: :same })
+  tab = open_with(traverse_of([Stop { number: 1, notes: coal }] + followers, open: 2))
   tab.resize(718, 980)
   tab.set_printing(true)
   for unit in catalog.units.filter(unit => unit.code != "Cc") {

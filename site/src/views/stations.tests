@@ -1,11 +1,7 @@
 import test_tabs { BrowserTab, css, open_blank_tab, open_tab }
-import ../steps { add_station, insist, observe, open_station, pick, shown, ticked }
+import ../steps { add_station, insist, is_open, listed, observe, open_station, pick, shown, ticked }
 
 with test_tabs
-
-fn heading(tab: BrowserTab) -> Text { tab.texts(css("#stations h2")).join("") }
-
-fn listed(tab: BrowserTab) -> List<Text> { tab.texts(css("#stations option")) }
 
 fn trouble(tab: BrowserTab) -> Text { tab.texts(css(".register .alert")).join("") }
 
@@ -15,7 +11,7 @@ test "each station has its own observations, surface and label, and is named by 
   pick(tab, "surface", "Weathered")
   tab.type("Label", "Below the weir")
   tab.click("Next station")
-  expect heading(tab) == "Station 2" and tab.is_visible("What you observe at station 2")
+  expect is_open(tab, 2) and tab.is_visible("What you observe at station 2")
   expect ticked(tab) == ["Fresh"] and tab.value("Label") == ""
   observe(tab, [:pebbly])
   tab.click(css(".candidate:first-child a"))
@@ -25,7 +21,7 @@ test "each station has its own observations, surface and label, and is named by 
   open_station(tab, 1)
   expect ticked(tab) == ["Weathered", "Gray"] and tab.value("Label") == "Below the weir"
   tab.click("Next station")
-  expect heading(tab) == "Station 3"
+  expect is_open(tab, 3)
 }
 
 test "a station is removed unless it's alone, and a double click removes just one" {
@@ -35,9 +31,9 @@ test "a station is removed unless it's alone, and a double click removes just on
   open_station(tab, 3)
   observe(tab, [:red])
   tab.double_click("Remove station")
-  expect listed(tab) == ["Station 1", "Station 2", "Station 4"] and heading(tab) == "Station 2"
+  expect listed(tab) == ["Station 1", "Station 2", "Station 4"] and is_open(tab, 2)
   tab.click("Undo")
-  expect listed(tab).size == 4 and heading(tab) == "Station 3" and ticked(tab) == ["Fresh", "Red"]
+  expect listed(tab).size == 4 and is_open(tab, 3) and ticked(tab) == ["Fresh", "Red"]
 }
 
 test "the keyboard adds, opens and removes stations, and keeps its place" {
@@ -49,7 +45,7 @@ test "the keyboard adds, opens and removes stations, and keeps its place" {
   expect listed(tab) == ["Station 1", "Station 2"] and tab.is_focused(css("#stations h2"))
   tab.press("tab")
   tab.press("up")
-  expect heading(tab) == "Station 1" and tab.is_focused("Open station")
+  expect is_open(tab, 1) and tab.is_focused("Open station")
 }
 
 test "Start over clears just the open station, and keeps its label" {
@@ -65,7 +61,7 @@ test "Start over clears just the open station, and keeps its label" {
 
   // Undo goes back to the station that was cleared, and not to the one that's open.
   tab.click("Undo")
-  expect heading(tab) == "Station 2" and ticked(tab) == ["Fresh", "Red"]
+  expect is_open(tab, 2) and ticked(tab) == ["Fresh", "Red"]
   open_station(tab, 1)
   expect ticked(tab) == ["Fresh", "Gray"]
 }
@@ -77,7 +73,7 @@ test "New traverse can be undone, even after a second press" {
   for _ in 0..2 { insist(tab, "New traverse") }
   expect listed(tab) == ["Station 1"] and tab.value("Label") == ""
   tab.click("Undo")
-  expect listed(tab) == ["Station 1 · Ford", "Station 2"] and heading(tab) == "Station 2"
+  expect listed(tab) == ["Station 1 · Ford", "Station 2"] and is_open(tab, 2)
 }
 
 test "Undo goes away once it would erase a new station or label, from this tab or another" {
@@ -94,9 +90,9 @@ test "two tabs share the traverse and its open station" {
   (first, second) = (open_tab("/"), open_tab("/"))
   first.click("Next station")
   observe(second, [:red])
-  expect heading(second) == "Station 2" and ticked(first) == ["Fresh", "Red"]
+  expect is_open(second, 2) and ticked(first) == ["Fresh", "Red"]
   open_station(second, 1)
-  expect heading(first) == "Station 1" and ticked(first) == ["Fresh"]
+  expect is_open(first, 1) and ticked(first) == ["Fresh"]
 }
 
 test "the page says so for as long as the traverse can't be saved, and goes on working" {
@@ -104,7 +100,7 @@ test "the page says so for as long as the traverse can't be saved, and goes on w
   tab.set_storage_full(true)
   observe(tab, [:gray])
   tab.click("Next station")
-  expect trouble(tab).starts_with("The traverse couldn't be saved") and heading(tab) == "Station 2"
+  expect trouble(tab).starts_with("The traverse couldn't be saved") and is_open(tab, 2)
   tab.set_storage_full(false)
   open_station(tab, 1)
   expect trouble(tab) == ""
@@ -128,7 +124,7 @@ test "the notes that an earlier version saved are station 1, and practice change
   tab = open_blank_tab()
   tab.store(:local, "notes", `{"readings":["gray","brisk_fizz"],"surface":"weathered"}`)
   tab.visit("/")
-  expect heading(tab) == "Station 1" and ticked(tab) == ["Weathered", "Gray", "Brisk fizz"]
+  expect is_open(tab, 1) and ticked(tab) == ["Weathered", "Gray", "Brisk fizz"]
   tab.type("Label", "Below the weir")
   add_station(tab, "Somewhere below", [])
   expect shown(tab).size == 21
@@ -144,7 +140,7 @@ test "the notes that an earlier version saved are station 1, and practice change
     tab.click("Undo")
   }
 
-  expect heading(tab) == "Station 2" and ticked(tab) == ["Fresh", "Somewhere below"]
+  expect is_open(tab, 2) and ticked(tab) == ["Fresh", "Somewhere below"]
   open_station(tab, 1)
   expect ticked(tab) == ["Weathered", "Gray", "Brisk fizz"]
     and tab.value("Label") == "Below the weir"
@@ -161,7 +157,7 @@ test "a traverse that an earlier version saved opens as she left it" {
   tab = open_blank_tab()
   tab.store(:local, "traverse", earlier_traverse)
   tab.visit("/")
-  expect trouble(tab) == "" and heading(tab) == "Station 4" and ticked(tab) == ["Weathered"]
+  expect trouble(tab) == "" and is_open(tab, 4) and ticked(tab) == ["Weathered"]
   expect listed(tab) == ["Station 2 · Below the weir", "Station 4", "Station 5"]
   open_station(tab, 2)
   expect ticked(tab) == ["Fresh", "Buff", "Coarse"]
