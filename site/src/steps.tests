@@ -14,6 +14,8 @@ pub fn observe(tab: BrowserTab, readings: [Reading]) {
 
 pub fn shown(tab: BrowserTab) -> List<Text> { tab.texts(css(".candidate .code")) }
 
+pub fn shown_names(tab: BrowserTab) -> List<Text> { tab.texts(css(".candidate a")) }
+
 pub fn advice_heading(tab: BrowserTab) -> Text { tab.texts(css("#advice h2")).join("") }
 
 // Follows each link in the advice and comes back, and gives the heading of the sheet that it
@@ -31,6 +33,10 @@ pub fn sheets_linked_from_advice(tab: BrowserTab) -> List<Text> {
 
 pub fn ticked(tab: BrowserTab) -> List<Text> {
   tab.texts(css(".option:not(.untried) input:checked + .name"))
+}
+
+pub fn lies_against(tab: BrowserTab, number: Int) -> Bool {
+  tab.has_text(css("#position-help"), "against station {number}.")
 }
 
 pub fn position_counts(tab: BrowserTab) -> Text {
@@ -99,3 +105,22 @@ pub fn open_with(traverse: Traverse, address: Str = "/") -> BrowserTab {
   tab.visit(address)
   tab
 }
+
+pub fn press_if_shown(tab: BrowserTab, button: Str) {
+  if tab.is_visible(button) { tab.click(button) }
+}
+
+// This seed gives a coarse, thick-bedded graywacke that has weathered red.
+pub fn at_the_red_crag() -> BrowserTab {
+  tab = open_tab("/")
+  tab.store(:local, "practice", "7")
+  tab
+}
+
+// The buttons that can take her observations off the screen, in practice or on the way to it.
+pub const clearings: List<Text> = [
+  "Start over",
+  "Try a practice outcrop",
+  "Another practice outcrop",
+  "End practice",
+]

@@ -1,14 +1,144 @@
-// Undo, after several presses in a row.
+// Undo: what it takes back, what its notice says, and what ends its offer.
 import random
 import test_tabs { BrowserTab, css, open_tab, wait }
+import ./district/catalog
+import ./model { Stop }
+import ./rules/samples { codes }
 import ./rules/traverse { Traverse }
 import ./steps {
-  insist, is_open, notice, observe, open_station, order, saved_traverse, store_traverse,
-  three_stations, ticked,
+  add_station, advice_heading, at_the_red_crag, clearings, insist, is_open, lies_against, listed,
+  notice, observe, open_station, open_with, order, pick, press_if_shown, read_log, saved_traverse,
+  shown, shown_names, store_traverse, three_stations, ticked,
 }
 import ./walks { traverse_of, walk }
 
 with test_tabs
+
+// One press.
+
+test "Undo brings back a station that a double click removed, and opens it" {
+  tab = open_tab("/")
+  for _ in 0..3 { tab.click("Next station") }
+  open_station(tab, 3)
+  observe(tab, [:red])
+  tab.double_click("Remove station")
+  tab.click("Undo")
+  expect listed(tab).size == 4 and is_open(tab, 3) and ticked(tab) == ["Fresh", "Red"]
+}
+
+test "Undo of a removal brings back both of the station's positions" {
+  tab = open_tab("/")
+  observe(tab, [:coarse, :brisk_fizz])
+  add_station(tab, "Somewhere above", [:platy])
+  add_station(tab, "Somewhere above", [:black, :plants])
+  open_station(tab, 2)
+  tab.click("Remove station")
+  open_station(tab, 3)
+  tab.click("Undo")
+  expect ticked(tab) == ["Fresh", "Somewhere above", "Platy"]
+  open_station(tab, 3)
+  expect ticked(tab) == ["Fresh", "Somewhere above", "Black", "Plants"]
+}
+
+test "Undo goes back to the station that was cleared, and not to the one that's open" {
+  tab = open_tab("/")
+  observe(tab, [:gray])
+  add_station(tab, "Not known", [:red])
+  tab.click("Start over")
+  open_station(tab, 1)
+  tab.click("Undo")
+  expect is_open(tab, 2) and ticked(tab) == ["Fresh", "Red"]
+  open_station(tab, 1)
+  expect ticked(tab) == ["Fresh", "Gray"]
+}
+
+test "starting over clears the notes but not the kit, and can be undone" {
+  tab = open_tab("/")
+  observe(tab, [:gray, :hard])
+  pick(tab, "surface", "Weathered")
+  tab.click("Magnet")
+  tab.click("Start over")
+  expect ticked(tab) == ["Fresh"] and shown(tab).size == 24 and not tab.is_checked("Magnet")
+  tab.click("Undo")
+  expect ticked(tab) == ["Weathered", "Gray", "Scratches steel"]
+}
+
+test "New traverse can be undone, even after a second press" {
+  tab = open_tab("/")
+  tab.type("Label", "Ford")
+  tab.click("Next station")
+  for _ in 0..2 { insist(tab, "New traverse") }
+  expect listed(tab) == ["Station 1"] and tab.value("Label") == ""
+  tab.click("Undo")
+  expect listed(tab) == ["Station 1 · Ford", "Station 2"] and is_open(tab, 2)
+}
+
+test "wherever a station is inserted, Undo leaves the traverse exactly as it was" {
+  seed = each(0..8)
+  var traverse = traverse_of(walk(u32(seed), 4), open: seed % 4 + 1)
+  traverse.set_label(seed % 4 + 1, "Ford")
+  tab = open_tab("/")
+  store_traverse(tab, traverse)
+  tab.click("Insert station")
+  expect is_open(tab, 5)
+  tab.click("Undo")
+  expect saved_traverse(tab) == traverse
+}
+
+test "Undo brings back the position that an insertion cleared" {
+  tab = open_tab("/")
+  observe(tab, [:coarse, :buff])
+  add_station(tab, "Directly below", [:platy])
+  tab.click("Insert station")
+  open_station(tab, 2)
+  tab.click("Undo")
+  expect ticked(tab) == ["Fresh", "Directly below", "Platy"] and lies_against(tab, 1)
+  expect shown_names(tab) == ["Lantern Shale"]
+}
+
+test "the other stations keep their positions, and Undo lasts through a look at the log" {
+  tab = open_tab("/")
+  observe(tab, [:coarse, :buff])
+  add_station(tab, "Directly below", [])
+  add_station(tab, "Not known", [:black, :plants])
+  add_station(tab, "Same unit", [])
+  open_station(tab, 3)
+  saved = saved_traverse(tab)
+  tab.click("Insert station")
+  expect read_log(tab) == [
+    "Station 1 | First station | Fresh | Color: buff Grain size: coarse | Quernby Grit",
+    "Station 2 | Directly below station 1 | Fresh | Nothing noted | Lantern Shale by position",
+    "Station 5 | Not known | Fresh | Nothing noted | 24 units: {codes(catalog.units).join(", ")}",
+    "Station 3 | Not known | Fresh | Color: black Fossils: plants | Sootwell Coal",
+    "Station 4 | Same unit as station 3 | Fresh | Nothing noted | Sootwell Coal by position",
+  ]
+
+  tab.click("Undo")
+  expect order(tab) == "1 2 3 4" and is_open(tab, 3) and saved_traverse(tab) == saved
+}
+
+test "Undo brings a position back, until she notes another" {
+  tab = open_tab("/")
+  add_station(tab, "Same unit", [])
+  tab.click("Start over")
+  tab.click("Undo")
+  expect ticked(tab) == ["Fresh", "Same unit"]
+  tab.click("Start over")
+  pick(tab, "position", "Directly above")
+  expect not tab.is_visible("Undo")
+}
+
+test "the keyboard inserts a station and undoes that, and keeps its place" {
+  tab = open_tab("/")
+  tab.press_in("Next station", "tab")
+  tab.press("enter")
+  expect order(tab) == "2 1" and tab.is_focused("Insert station")
+  tab.press("f8")
+  tab.press("enter")
+  expect order(tab) == "1" and tab.is_focused("Insert station")
+}
+
+// Several presses in a row.
 
 test "a double click on Insert station says what it cleared, and both insertions can be undone" {
   tab = three_stations()
@@ -30,7 +160,7 @@ test "a double click on Insert station says what it cleared, and both insertions
 
 test "the notice lists every position that the earlier insertions cleared" {
   tab = open_tab("/")
-  for _ in 0..3 { steps.add_station(tab, "Same unit", []) }
+  for _ in 0..3 { add_station(tab, "Same unit", []) }
   for number in [2, 1, 4, 3] {
     open_station(tab, number)
     tab.click("Insert station")
@@ -42,28 +172,17 @@ test "the notice lists every position that the earlier insertions cleared" {
   )
 }
 
-test "an observation ends the offer of the removal before" {
+test "accepting clears the traverse, which can be undone even after an insertion" {
   tab = three_stations()
-  tab.click("Remove station")
-  wait(3s)
-  tab.click("Remove station")
-  expect order(tab) == "1"
+  tab.click("New traverse")
+  tab.click("Clear the traverse")
+  tab.click("Insert station")
+  expect order(tab) == "2 1"
   tab.click("Undo")
-  expect order(tab) == "1 2" and is_open(tab, 2)
-  expect tab.is_visible("Station 3 removed") and tab.is_visible("Undo")
-  observe(tab, [:gray])
-  expect not tab.is_visible("Undo") and ticked(tab) == ["Fresh", "Directly below", "Gray"]
-}
-
-test "Undo doesn't erase what another tab noted while this one was frozen" {
-  tab = three_stations()
-  tab.click("Remove station")
-  var noted = saved_traverse(tab)
-  for number in [1, 2] { noted.set_label(number, "Ford") }
-  store_traverse(tab, noted, is_heard: false)
+  expect order(tab) == "1" and ticked(tab) == ["Fresh"]
   tab.click("Undo")
-  expect saved_traverse(tab) == noted and tab.value("Label") == "Ford"
-  expect not tab.is_visible("Undo")
+  expect order(tab) == "1 2 3" and is_open(tab, 3)
+  expect advice_heading(tab) == "Sootwell Coal" and not tab.is_visible("Undo")
 }
 
 // Presses one of the four buttons, if it's there to press, and gives its label.
@@ -121,6 +240,51 @@ test "Undo goes back through any run of presses, and tells of each position that
   expect owed.is_empty()
 }
 
+// What ends the offer.
+
+test "an observation ends the offer of the removal before" {
+  tab = three_stations()
+  tab.click("Remove station")
+  wait(3s)
+  tab.click("Remove station")
+  expect order(tab) == "1"
+  tab.click("Undo")
+  expect order(tab) == "1 2" and is_open(tab, 2)
+  expect tab.is_visible("Station 3 removed") and tab.is_visible("Undo")
+  observe(tab, [:gray])
+  expect not tab.is_visible("Undo") and ticked(tab) == ["Fresh", "Directly below", "Gray"]
+}
+
+test "an observation ends the offer of an insertion" {
+  tab = open_tab("/")
+  tab.click("Insert station")
+  expect tab.is_visible("Undo")
+  observe(tab, [:coarse, :buff])
+  expect not tab.is_visible("Undo")
+}
+
+test "Undo goes away once it would erase a new observation, from this tab or another" {
+  (tab, other) = (open_tab("/"), open_tab("/"))
+  observe(tab, [:gray])
+  tab.click("Start over")
+  expect tab.is_visible("Undo")
+  observe(tab, [:red])
+  expect not tab.is_visible("Undo")
+  tab.click("Start over")
+  observe(other, [:green])
+  expect not tab.is_visible("Undo") and ticked(tab) == ["Fresh", "Green"]
+}
+
+test "Undo goes away once it would erase a new station or label, from this tab or another" {
+  tabs = [open_tab("/"), open_tab("/")]
+  tabs[0].click("Next station")
+  insist(tabs[0], each("Insert station", "Remove station", "New traverse"))
+  expect tabs[0].is_visible("Undo")
+  writer = tabs[each(0, 1)]
+  if each(false, true) { writer.click("Next station") } else { writer.type("Label", "Ford") }
+  expect not tabs[0].is_visible("Undo")
+}
+
 type Ending =
   | observation
   | label
@@ -164,6 +328,104 @@ test "whatever ends the offer ends it for every press, and a later press doesn't
   expect saved_traverse(tab) == kept and not tab.is_visible("Undo")
 }
 
+test "declining leaves an earlier offer of Undo standing" {
+  tab = three_stations()
+  tab.click("Remove station")
+  tab.click("New traverse")
+  tab.press("escape")
+  tab.click("Undo")
+  expect order(tab) == "1 2 3"
+}
+
+test "a station that's refused leaves the offer standing" {
+  set_time_limit(120s)
+  tab = open_with(traverse_of(List.filled_by(99, at => Stop { number: at + 1 }), open: 50))
+  tab.click("Insert station")
+  tab.click(each("Insert station", "Next station"))
+  tab.click("Undo")
+  expect order(tab).contains(" 49 50 ") and is_open(tab, 50)
+}
+
+// Other tabs.
+
+test "two tabs that both insert get different numbers, and neither can undo the other's" {
+  (first, second) = (open_tab("/"), open_tab("/"))
+  first.click("Insert station")
+  second.click("Insert station")
+  expect order(first) == "3 2 1" and not first.is_visible("Undo")
+  second.click("Undo")
+  expect order(first) == "2 1" and is_open(first, 2)
+}
+
+test "Undo doesn't erase what another tab noted while this one was frozen" {
+  tab = three_stations()
+  tab.click("Remove station")
+  var noted = saved_traverse(tab)
+  for number in [1, 2] { noted.set_label(number, "Ford") }
+  store_traverse(tab, noted, is_heard: false)
+  tab.click("Undo")
+  expect saved_traverse(tab) == noted and tab.value("Label") == "Ford"
+  expect not tab.is_visible("Undo")
+}
+
+test "Undo goes away once it would end another tab's practice" {
+  (tab, other) = (open_tab("/"), open_tab("/"))
+  observe(tab, [:gray])
+  tab.click("Start over")
+  expect tab.is_visible("Undo")
+  other.click("Try a practice outcrop")
+  expect not tab.is_visible("Undo") and tab.count(css("#practice")) == 1
+}
+
+test "Undo doesn't erase practice notes that another tab made while this one was frozen" {
+  tab = open_tab("/")
+  tab.click("Try a practice outcrop")
+  observe(tab, [:red])
+  tab.click("Start over")
+  tab.store(:local, "practice-notes", `{"readings":["gray"],"surface":"fresh"}`, is_heard: false)
+  tab.click("Undo")
+  expect ticked(tab) == ["Fresh", "Gray"]
+}
+
+// Practice.
+
+// What's ticked, and which practice outcrop it's about, if any.
+fn ticks_and_outcrop(tab: BrowserTab) -> (List<Text>, Text?) {
+  (ticked(tab), if tab.is_visible("End practice") { tab.stored(:local, "practice") } else { none })
+}
+
+test "whatever buttons clear her observations, Undo brings them back with their outcrop" {
+  is_practice = each(false, true)
+  tab = open_tab("/")
+  if is_practice { tab.click("Try a practice outcrop") }
+  observe(tab, [:pebbly])
+  before = ticks_and_outcrop(tab)
+  for _ in 0..each(1..=4) {
+    offered = clearings.filter(button => tab.is_visible(button))
+    tab.click(offered[each(0..offered.size)])
+  }
+
+  if is_practice or tab.is_visible("Undo") {
+    tab.click("Undo")
+  } else {
+    // Practice only sets her own aside, so there's nothing to undo.
+    press_if_shown(tab, "End practice")
+  }
+
+  expect ticks_and_outcrop(tab) == before
+}
+
+test "a double click on Another practice outcrop can still be undone" {
+  tab = at_the_red_crag()
+  observe(tab, [:coarse, :blocky])
+  tab.double_click("Another practice outcrop")
+  expect tab.is_visible("Undo")
+  tab.click("Undo")
+  expect ticked(tab) == ["Fresh", "Coarse", "Blocky"]
+  tab.click("Show the answer")
+  expect tab.texts(css(".answer a")) == ["Brannock Graywacke"]
+}
+
 test "Start over in practice is among the presses, but leaving practice isn't" {
   has_started_over = each(false, true)
   tab = three_stations()
@@ -178,14 +440,4 @@ test "Start over in practice is among the presses, but leaving practice isn't" {
     tab.click("Undo")
     expect tab.is_visible("End practice") and ticked(tab) == ["Fresh", "Red"]
   }
-}
-
-test "Undo doesn't erase practice notes that another tab made while this one was frozen" {
-  tab = open_tab("/")
-  tab.click("Try a practice outcrop")
-  observe(tab, [:red])
-  tab.click("Start over")
-  tab.store(:local, "practice-notes", `{"readings":["gray"],"surface":"fresh"}`, is_heard: false)
-  tab.click("Undo")
-  expect ticked(tab) == ["Fresh", "Gray"]
 }

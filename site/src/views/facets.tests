@@ -1,6 +1,8 @@
 // Worked examples of the Position facet, and of what a position does to both of its stations.
 import test_tabs { BrowserTab, css, open_tab }
-import ../steps { add_station, listed, observe, open_station, pick, position_counts, shown, ticked }
+import ../steps {
+  add_station, lies_against, listed, observe, open_station, pick, position_counts, shown, ticked,
+}
 
 with test_tabs
 
@@ -43,13 +45,7 @@ test "a station is narrowed from both sides, and its removal forgets the positio
   tab.click("Remove station")
   open_station(tab, 3)
   expect ticked(tab) == ["Fresh", "Black", "Plants"]
-  expect tab.has_text(css("#facet-position"), "against station 1.")
-  tab.click("Undo")
-  expect ticked(tab) == ["Fresh", "Somewhere above", "Platy"]
-  open_station(tab, 3)
-  expect ticked(tab) == ["Fresh", "Somewhere above", "Black", "Plants"]
-  open_station(tab, 2)
-  tab.click("Remove station")
+  expect lies_against(tab, 1)
   tab.click("Next station")
   expect listed(tab) == ["Station 1", "Station 3", "Station 4"]
 }
@@ -103,15 +99,4 @@ test "a position is among what's noted, and clearing it leaves the following sta
   expect ticked(tab) == ["Fresh"] and not tab.is_visible("Start over")
   open_station(tab, 3)
   expect ticked(tab) == ["Fresh", "Directly below"]
-}
-
-test "Undo brings a position back, until she notes another" {
-  tab = open_tab("/")
-  add_station(tab, "Same unit", [])
-  tab.click("Start over")
-  tab.click("Undo")
-  expect ticked(tab) == ["Fresh", "Same unit"]
-  tab.click("Start over")
-  pick(tab, "position", "Directly above")
-  expect not tab.is_visible("Undo")
 }

@@ -1,21 +1,13 @@
 // Inserting a station that she missed, as the page shows it.
 import test_tabs { BrowserTab, css, open_tab }
-import ../district/catalog
 import ../model { Stop }
-import ../rules/samples { codes }
 import ../steps {
-  add_station, is_open, observe, open_station, order, pick, position_counts, read_log,
-  saved_traverse, shown, store_traverse, ticked,
+  add_station, is_open, lies_against, observe, open_station, order, pick, position_counts, read_log,
+  saved_traverse, shown, shown_names, store_traverse, ticked,
 }
-import ../walks { traverse_of, walk }
+import ../walks { traverse_of }
 
 with test_tabs
-
-fn lies_against(tab: BrowserTab, number: Int) -> Bool {
-  tab.has_text(css("#position-help"), "against station {number}.")
-}
-
-fn names(tab: BrowserTab) -> List<Text> { tab.texts(css(".candidate a")) }
 
 test "an inserted station lies against the one before, and the following one against it" {
   tab = open_tab("/")
@@ -26,7 +18,7 @@ test "an inserted station lies against the one before, and the following one aga
   expect order(tab) == "1 3 2" and is_open(tab, 3) and ticked(tab) == ["Fresh"]
   expect lies_against(tab, 1) and position_counts(tab) == "24 1 2 1 7 18"
   pick(tab, "position", "Directly above")
-  expect names(tab) == ["Gallow Breccia", "Crocker Fireclay"]
+  expect shown_names(tab) == ["Gallow Breccia", "Crocker Fireclay"]
   open_station(tab, 2)
   expect lies_against(tab, 3) and position_counts(tab) == "1 0 1 1 1 1"
   pick(tab, "position", "Directly above")
@@ -51,7 +43,7 @@ test "a station that's inserted before the first is now the first" {
   expect lies_against(tab, 2)
   pick(tab, "position", "Directly below")
   open_station(tab, 2)
-  expect names(tab) == ["Gallow Breccia", "Tindle Chert"]
+  expect shown_names(tab) == ["Gallow Breccia", "Tindle Chert"]
 }
 
 test "nothing is renumbered, and the order outlasts a reload and is the same in another tab" {
@@ -71,34 +63,11 @@ test "nothing is renumbered, and the order outlasts a reload and is the same in 
   }
 }
 
-test "the other stations keep their positions, and Undo lasts through a look at the log" {
-  tab = open_tab("/")
-  observe(tab, [:coarse, :buff])
-  add_station(tab, "Directly below", [])
-  add_station(tab, "Not known", [:black, :plants])
-  add_station(tab, "Same unit", [])
-  open_station(tab, 3)
-  saved = saved_traverse(tab)
-  tab.click("Insert station")
-  expect read_log(tab) == [
-    "Station 1 | First station | Fresh | Color: buff Grain size: coarse | Quernby Grit",
-    "Station 2 | Directly below station 1 | Fresh | Nothing noted | Lantern Shale by position",
-    "Station 5 | Not known | Fresh | Nothing noted | 24 units: {codes(catalog.units).join(", ")}",
-    "Station 3 | Not known | Fresh | Color: black Fossils: plants | Sootwell Coal",
-    "Station 4 | Same unit as station 3 | Fresh | Nothing noted | Sootwell Coal by position",
-  ]
-
-  tab.click("Undo")
-  expect order(tab) == "1 2 3 4" and is_open(tab, 3) and saved_traverse(tab) == saved
-}
-
 test "the position of a following station with a lower number can be rechecked and withdrawn" {
   tab = open_tab("/")
   observe(tab, [:coarse, :brisk_fizz])
   tab.click("Insert station")
-  expect tab.is_visible("Undo")
   observe(tab, [:coarse, :buff])
-  expect not tab.is_visible("Undo")
   open_station(tab, 1)
   pick(tab, "position", "Somewhere above")
   expect shown(tab).is_empty()
@@ -108,9 +77,9 @@ test "the position of a following station with a lower number can be rechecked a
     .join(" | ")
     .contains("Recheck station 1's position | Quernby Grit")
   tab.click("Withdraw station 1's position (1)")
-  expect names(tab) == ["Quernby Grit"]
+  expect shown_names(tab) == ["Quernby Grit"]
   open_station(tab, 1)
-  expect names(tab) == ["Highscar Limestone"]
+  expect shown_names(tab) == ["Highscar Limestone"]
 }
 
 test "the hundredth station can be inserted, and then both buttons refuse and change nothing" {
@@ -127,8 +96,6 @@ test "the hundredth station can be inserted, and then both buttons refuse and ch
     "A traverse holds at most 100 stations. Remove one, or begin a new traverse."
   )
   expect saved_traverse(tab) == saved
-  tab.click("Undo")
-  expect order(tab).contains(" 49 50 ") and is_open(tab, 50)
 }
 
 test "a position that the new station comes between is cleared, and the notice says so" {
@@ -140,40 +107,6 @@ test "a position that the new station comes between is cleared, and the notice s
   expect shown(tab).size == 24
   open_station(tab, 2)
   expect ticked(tab) == ["Fresh", "Platy"] and lies_against(tab, 3) and shown(tab).size == 4
-  tab.click("Undo")
-  expect ticked(tab) == ["Fresh", "Directly below", "Platy"] and lies_against(tab, 1)
-  expect names(tab) == ["Lantern Shale"]
-}
-
-test "wherever a station is inserted, Undo leaves the traverse exactly as it was" {
-  seed = each(0..8)
-  var traverse = traverse_of(walk(u32(seed), 4), open: seed % 4 + 1)
-  traverse.set_label(seed % 4 + 1, "Ford")
-  tab = open_tab("/")
-  store_traverse(tab, traverse)
-  tab.click("Insert station")
-  expect is_open(tab, 5)
-  tab.click("Undo")
-  expect saved_traverse(tab) == traverse
-}
-
-test "two tabs that both insert get different numbers, and neither can undo the other's" {
-  (first, second) = (open_tab("/"), open_tab("/"))
-  first.click("Insert station")
-  second.click("Insert station")
-  expect order(first) == "3 2 1" and not first.is_visible("Undo")
-  second.click("Undo")
-  expect order(first) == "2 1" and is_open(first, 2)
-}
-
-test "the keyboard inserts a station and undoes that, and keeps its place" {
-  tab = open_tab("/")
-  tab.press_in("Next station", "tab")
-  tab.press("enter")
-  expect order(tab) == "2 1" and tab.is_focused("Insert station")
-  tab.press("f8")
-  tab.press("enter")
-  expect order(tab) == "1" and tab.is_focused("Insert station")
 }
 
 test "practice has no Insert station" {

@@ -1,9 +1,6 @@
 // The question that New traverse asks.
 import test_tabs { BrowserTab, css, open_tab, wait }
-import ../steps {
-  advice_heading, is_open, observe, order, pick, saved_traverse, store_traverse, three_stations,
-  ticked,
-}
+import ../steps { is_open, observe, order, pick, saved_traverse, store_traverse, three_stations }
 
 with test_tabs
 
@@ -18,19 +15,6 @@ test "New traverse asks first, and declining changes nothing" {
   if each(false, true) { tab.press("escape") } else { tab.click("Cancel") }
   expect question(tab) == "" and saved_traverse(tab) == saved
   expect is_open(tab, 3) and tab.is_focused("New traverse") and not tab.is_visible("Undo")
-}
-
-test "accepting clears the traverse, which can be undone even after an insertion" {
-  tab = three_stations()
-  tab.click("New traverse")
-  tab.click("Clear the traverse")
-  tab.click("Insert station")
-  expect order(tab) == "2 1"
-  tab.click("Undo")
-  expect order(tab) == "1" and ticked(tab) == ["Fresh"]
-  tab.click("Undo")
-  expect order(tab) == "1 2 3" and is_open(tab, 3)
-  expect advice_heading(tab) == "Sootwell Coal" and not tab.is_visible("Undo")
 }
 
 test "it asks unless the traverse is just an empty station 1" {
@@ -65,15 +49,6 @@ test "the question follows another tab's changes, and goes once there's nothing 
   }
 
   expect question(tab) == ""
-}
-
-test "declining leaves an earlier offer of Undo standing" {
-  tab = three_stations()
-  tab.click("Remove station")
-  tab.click("New traverse")
-  tab.press("escape")
-  tab.click("Undo")
-  expect order(tab) == "1 2 3"
 }
 
 test "no one press of any button takes more than one station" {

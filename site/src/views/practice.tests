@@ -1,20 +1,16 @@
 import json
-import test_tabs { BrowserTab, css, open_tab, role }
+import random
+import test_tabs { css, open_tab, role, wait }
 import ../district/catalog
 import ../rules/field_tests { Reading }
 import ../rules/notes { Choice, Surface }
 import ../rules/outcrop { invent }
 import ../rules/samples { noting }
-import ../steps { observe, pick, ticked }
+import ../steps {
+  add_station, at_the_red_crag, clearings, observe, pick, press_if_shown, saved_traverse, ticked,
+}
 
 with test_tabs
-
-// This seed gives a coarse, thick-bedded graywacke that has weathered red.
-fn at_the_red_crag() -> BrowserTab {
-  tab = open_tab("/")
-  tab.store(:local, "practice", "7")
-  tab
-}
 
 test "an outcrop describes each test that she has the kit for, and the suggested one in place" {
   tab = at_the_red_crag()
@@ -105,17 +101,6 @@ test "practice outlasts a reload, until it's ended" {
   expect tab.count(css(".sighting")) == 0
 }
 
-test "a double click on Another practice outcrop can still be undone" {
-  tab = at_the_red_crag()
-  observe(tab, [:coarse, :blocky])
-  tab.double_click("Another practice outcrop")
-  expect tab.is_visible("Undo")
-  tab.click("Undo")
-  expect ticked(tab) == ["Fresh", "Coarse", "Blocky"]
-  tab.click("Show the answer")
-  expect tab.texts(css(".answer a")) == ["Brannock Graywacke"]
-}
-
 test "her own observations are still there when she has finished practicing" {
   tab = open_tab("/")
   observe(tab, [:gray, :hard])
@@ -145,4 +130,38 @@ test "practice begins blank, even if another tab saved a reading just as the las
   tab.store(:local, "practice-notes", json.encode(noting([:red])))
   tab.click("Try a practice outcrop")
   expect ticked(tab) == ["Fresh"]
+}
+
+type Step = note | weather | clear | undo | linger | reload | change_tabs
+
+// A few long runs cost far less than the 200 that a parameter would get.
+test "nothing that she does in practice changes her own observations" {
+  set_time_limit(120s)
+  var dice = random.new(each(0..8))
+  tabs = [open_tab("/"), open_tab("/")]
+  var current = 0
+  add_station(tabs[current], "Same unit", [:gray, :hard])
+  saved = saved_traverse(tabs[current])
+  tabs[current].click("Try a practice outcrop")
+  for _ in 0..25 {
+    tab = tabs[current]
+    match Step.all[dice.below(Step.all.size)] {
+      :note => observe(tab, dice.sample(Reading.all, 1))
+      :weather => pick(tab, "surface", "Weathered")
+      :clear => press_if_shown(tab, clearings[dice.below(clearings.size)])
+      :undo => press_if_shown(tab, "Undo")
+      :linger => wait(11s)
+      :reload => tab.reload()
+      :change_tabs => current = 1 - current
+    }
+
+    press_if_shown(tab, "Try a practice outcrop")
+  }
+
+  tabs[current].click("End practice")
+  for tab in tabs {
+    expect ticked(tab) == ["Fresh", "Same unit", "Gray", "Scratches steel"]
+  }
+
+  expect saved_traverse(tabs[current]) == saved
 }

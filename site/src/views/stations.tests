@@ -32,8 +32,6 @@ test "a station is removed unless it's alone, and a double click removes just on
   observe(tab, [:red])
   tab.double_click("Remove station")
   expect listed(tab) == ["Station 1", "Station 2", "Station 4"] and is_open(tab, 2)
-  tab.click("Undo")
-  expect listed(tab).size == 4 and is_open(tab, 3) and ticked(tab) == ["Fresh", "Red"]
 }
 
 test "the keyboard adds, opens and removes stations, and keeps its place" {
@@ -58,32 +56,6 @@ test "Start over clears just the open station, and keeps its label" {
   expect ticked(tab) == ["Fresh"] and tab.value("Label") == "Ford"
   open_station(tab, 1)
   expect ticked(tab) == ["Fresh", "Gray"]
-
-  // Undo goes back to the station that was cleared, and not to the one that's open.
-  tab.click("Undo")
-  expect is_open(tab, 2) and ticked(tab) == ["Fresh", "Red"]
-  open_station(tab, 1)
-  expect ticked(tab) == ["Fresh", "Gray"]
-}
-
-test "New traverse can be undone, even after a second press" {
-  tab = open_tab("/")
-  tab.type("Label", "Ford")
-  tab.click("Next station")
-  for _ in 0..2 { insist(tab, "New traverse") }
-  expect listed(tab) == ["Station 1"] and tab.value("Label") == ""
-  tab.click("Undo")
-  expect listed(tab) == ["Station 1 · Ford", "Station 2"] and is_open(tab, 2)
-}
-
-test "Undo goes away once it would erase a new station or label, from this tab or another" {
-  tabs = [open_tab("/"), open_tab("/")]
-  tabs[0].click("Next station")
-  insist(tabs[0], each("Insert station", "Remove station", "New traverse"))
-  expect tabs[0].is_visible("Undo")
-  writer = tabs[each(0, 1)]
-  if each(false, true) { writer.click("Next station") } else { writer.type("Label", "Ford") }
-  expect not tabs[0].is_visible("Undo")
 }
 
 test "two tabs share the traverse and its open station" {
