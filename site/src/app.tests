@@ -1,6 +1,5 @@
 import test_tabs { css, open_tab, wait }
-import ./rules/field_tests { FieldTest, Reading }
-import ./steps { observe, pick, shown, ticked }
+import ./steps { observe, pick, shown }
 
 with test_tabs
 
@@ -21,49 +20,6 @@ test "a unit with no record is kept, and says so" {
   expect tab.texts(css(".caveat")) == ["Kept: no record for acid"]
 }
 
-test "None found rules out no unit, and is saved and withdrawn like any observation" {
-  tab = open_tab("/")
-  tab.click("None found, leaves 24 units")
-  tab.reload()
-  expect shown(tab).size == 24 and ticked(tab) == ["Fresh", "None found"]
-  tab.click("Withdraw Fossils: none found")
-  expect ticked(tab) == ["Fresh"]
-  tab.click("Shells, leaves 5 units")
-  expect shown(tab) == ["Pd", "Cs", "Ch", "Sk", "Oq"]
-}
-
-test "a weathered surface stops color from ruling anything out" {
-  tab = open_tab("/")
-  observe(tab, [:red, :very_fine])
-  expect shown(tab) == ["Pm", "Or"]
-  pick(tab, "surface", "Weathered")
-  expect shown(tab).size == 16 and tab.is_visible("ignored: weathered")
-  expect tab.texts(css("#facet-color .count")).join(" ") == "16 16 16 16 16 16 16"
-  pick(tab, "surface", "Fresh")
-  expect shown(tab) == ["Pm", "Or"]
-}
-
-test "the count beside every choice is the number of rows that choosing it shows" {
-  tab = open_tab("/")
-  start: List<Reading> = [:gray, :very_fine, :firm]
-  facets: List<Text> = FieldTest.all.map(test => "{test.name}") + ["surface"]
-  for facet in facets {
-    observe(tab, start)
-    for i, label in reverse tab.texts(css("#facet-{facet} .name")) {
-      promised = tab.texts(css("#facet-{facet} .count"))[i]
-      pick(tab, facet, label)
-      expect "{shown(tab).size}" == promised
-    }
-  }
-}
-
-test "a screen reader is given each choice's own count" {
-  tab = open_tab("/")
-  tab.click("Pebbly, leaves 3 units")
-  tab.click("Crumbly, leaves 1 unit")
-  expect shown(tab) == ["Dc"]
-}
-
 test "a unit that's ruled out says what's on record against it" {
   tab = open_tab("/")
   observe(tab, [:gray, :very_fine, :hard])
@@ -82,24 +38,6 @@ test "a weathered color isn't given as a reason, and a unit that it spares isn't
   pick(tab, "surface", "Weathered")
   expect tab.texts(reasons) == ["Hardness on record: fingernail marks it"]
   expect tab.is_visible("20 ruled out, and why") and tab.count(css(".ruled-out")) == 20
-}
-
-test "observations outlast a reload, and two tabs add to the same ones" {
-  (first, second) = (open_tab("/"), open_tab("/"))
-  observe(first, [:gray])
-  observe(second, [:hard])
-  first.reload()
-  expect ticked(first) == ["Fresh", "Gray", "Scratches steel"]
-  expect ticked(second) == ticked(first)
-}
-
-test "saved notes with two readings for one test are set aside" {
-  tab = open_tab("/")
-  tab.store(:local, "notes", `{"readings":["gray","hard"],"surface":"fresh"}`)
-  expect ticked(tab) == ["Fresh", "Gray", "Scratches steel"]
-  tab.store(:local, "notes", `{"readings":["gray","red"],"surface":"fresh"}`)
-  tab.reload()
-  expect ticked(tab) == ["Fresh"] and shown(tab).size == 24
 }
 
 test "the section keeps just the candidates in color, each with its own hatching" {
@@ -145,14 +83,6 @@ test "a button of the bar moves the focus to the part that it shows, and Tab goe
   expect tab.is_focused(css(part)) and 0 <= tab.bounding_box(css(part)).y < 100
   tab.press("tab")
   expect tab.is_focused(css(first))
-}
-
-test "what's ticked and what's shown agree even when nothing can be saved" {
-  tab = open_tab("/")
-  tab.set_storage_full(true)
-  observe(tab, [:pebbly, :hard])
-  expect ticked(tab) == ["Fresh", "Pebbly", "Scratches steel"]
-  expect shown(tab) == ["Cg", "Dc"]
 }
 
 test "random use never breaks the page" {

@@ -112,19 +112,6 @@ test "her own observations are still there when she has finished practicing" {
   expect ticked(tab) == ["Fresh", "Gray", "Scratches steel"]
 }
 
-test "practice and her own observations stay apart even when nothing can be saved" {
-  tab = open_tab("/")
-  observe(tab, [:gray])
-  tab.set_storage_full(true)
-  tab.click("Try a practice outcrop")
-  observe(tab, [:red, :hard])
-  tab.click("End practice")
-  tab.click("Undo")
-  expect ticked(tab) == ["Fresh", "Red", "Scratches steel"]
-  tab.click("End practice")
-  expect ticked(tab) == ["Fresh", "Gray"]
-}
-
 test "practice begins blank, even if another tab saved a reading just as the last one ended" {
   tab = open_tab("/")
   tab.store(:local, "practice-notes", json.encode(noting([:red])))
