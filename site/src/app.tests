@@ -1,5 +1,5 @@
 import test_tabs { css, open_tab, wait }
-import ./steps { observe, pick, shown }
+import ./steps { observe, pick, shown, three_stations }
 
 with test_tabs
 
@@ -47,6 +47,18 @@ test "the section keeps just the candidates in color, each with its own hatching
   expect tab.count(css(".band.faded")) == 20
   observe(tab, [:crinoids])
   expect tab.attribute(css(".band:not(.faded) .outline"), "fill") == "url(#hatch-chert)"
+}
+
+test "an address opens a sheet before the log, and otherwise the register" {
+  tab = three_stations()
+  for (address, heading) in [
+    ("/?unit=Cs&page=log", "Lantern Shale"),
+    ("/?page=map", "Outcrop Identification Register"),
+    ("/?unit=cs", "The register has no unit with that symbol."),
+  ] {
+    tab.visit(address)
+    expect tab.texts(css("h1")) == [heading]
+  }
 }
 
 test "the register and a sheet fit the window" {

@@ -77,6 +77,26 @@ test "the page says so if what's saved can't be read, and doesn't pass off older
   expect tab.stored(:local, kept_as) == `{"stations":[`
 }
 
+test "the log says so too if the traverse can't be saved" {
+  tab = three_stations()
+  tab.set_storage_full(true)
+  tab.click("Next station")
+  tab.click("Traverse log")
+  expect read_log(tab).size == 4
+  expect tab.has_text(css("article .alert"), "The traverse couldn't be saved in this browser")
+}
+
+test "the log says so too if what's saved can't be read" {
+  tab = open_blank_tab()
+  tab.store(:local, "traverse", `{"stations":[`)
+  tab.visit("/?page=log")
+  expect tab.texts(css("article .alert"))
+    == ["The traverse that was saved in this browser can't be read, so this is a new one."]
+  rows = read_log(tab)
+  expect rows.size == 1
+  expect rows[0].starts_with("Station 1 | First station | Fresh | Nothing noted | 24 units")
+}
+
 test "saved notes with two readings for one test are set aside" {
   tab = open_tab("/")
   tab.store(:local, "notes", `{"readings":["gray","hard"],"surface":"fresh"}`)

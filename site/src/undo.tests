@@ -172,6 +172,24 @@ test "the notice lists every position that the earlier insertions cleared" {
   )
 }
 
+test "removing an inserted station leaves the position cleared, until both presses are undone" {
+  tab = three_stations()
+  open_station(tab, 2)
+  tab.click("Insert station")
+  tab.click("Remove station")
+  expect order(tab) == "1 2 3" and is_open(tab, 1)
+  expect tab.is_visible(
+    "Station 4 removed. After an earlier insertion, station 2's position is now Not known"
+  )
+  open_station(tab, 2)
+  expect shown(tab).size == 24
+  tab.click("Undo")
+  expect order(tab) == "1 4 2 3" and is_open(tab, 4)
+  tab.click("Undo")
+  expect order(tab) == "1 2 3" and is_open(tab, 2)
+  expect tab.is_visible("One unit fits, by position") and advice_heading(tab) == "Lantern Shale"
+}
+
 test "accepting clears the traverse, which can be undone even after an insertion" {
   tab = three_stations()
   tab.click("New traverse")
@@ -261,6 +279,28 @@ test "an observation ends the offer of an insertion" {
   expect tab.is_visible("Undo")
   observe(tab, [:coarse, :buff])
   expect not tab.is_visible("Undo")
+}
+
+test "Next station ends the offer of a removal, and takes the removed station's number" {
+  tab = three_stations()
+  tab.click("Remove station")
+  expect tab.is_visible("Undo")
+  tab.click("Next station")
+  expect is_open(tab, 3) and shown(tab).size == 24 and not tab.is_visible("Undo")
+  tab.type("Label", "   ")
+  expect listed(tab) == ["Station 1", "Station 2", "Station 3"]
+}
+
+test "a Withdraw button ends the offer" {
+  tab = three_stations()
+  observe(tab, [:pebbly])
+  expect shown(tab).is_empty()
+  tab.click("Insert station")
+  open_station(tab, 3)
+  expect tab.is_visible("Undo")
+  tab.click("Withdraw “Pebbly” (1)")
+  expect is_open(tab, 3) and advice_heading(tab) == "Sootwell Coal" and order(tab) == "1 2 4 3"
+  expect notice(tab) == "" and not tab.is_visible("Undo")
 }
 
 test "Undo goes away once it would erase a new observation, from this tab or another" {
@@ -377,6 +417,17 @@ test "Undo goes away once it would end another tab's practice" {
   expect not tab.is_visible("Undo") and tab.count(css("#practice")) == 1
 }
 
+test "Undo says why it does nothing, if this tab didn't hear of another's label" {
+  tab = three_stations()
+  tab.click("Remove station")
+  var labeled = saved_traverse(tab)
+  labeled.set_label(1, "Ford")
+  store_traverse(tab, labeled, is_heard: false)
+  tab.click("Undo")
+  expect tab.is_visible("Nothing was undone, since another tab has noted something.")
+  expect listed(tab) == ["Station 1 · Ford", "Station 2"]
+}
+
 test "Undo doesn't erase practice notes that another tab made while this one was frozen" {
   tab = open_tab("/")
   tab.click("Try a practice outcrop")
@@ -440,4 +491,39 @@ test "Start over in practice is among the presses, but leaving practice isn't" {
     tab.click("Undo")
     expect tab.is_visible("End practice") and ticked(tab) == ["Fresh", "Red"]
   }
+}
+
+test "the offer outlasts a change of kit and the start of practice, which Undo then ends" {
+  tab = three_stations()
+  for button in ["Remove station", "Magnet", "Try a practice outcrop"] { tab.click(button) }
+  expect tab.is_visible("Station 3 removed") and tab.is_visible("End practice")
+  tab.click("Undo")
+  expect not tab.is_visible("End practice") and not tab.is_checked("Magnet")
+  expect is_open(tab, 3) and advice_heading(tab) == "Sootwell Coal"
+}
+
+test "Start over in practice drops out of the run with the rest, if the tab missed a change" {
+  tab = three_stations()
+  tab.click("Try a practice outcrop")
+  observe(tab, [:red])
+  for button in ["Start over", "End practice"] { tab.click(button) }
+  if each(false, true) { tab.click("Remove station") }
+  var labeled = saved_traverse(tab)
+  labeled.set_label(1, "Ford")
+  store_traverse(tab, labeled, is_heard: false)
+  tab.click("Insert station")
+  tab.click("Undo")
+  expect saved_traverse(tab) == labeled and notice(tab) == ""
+}
+
+test "undoing cleared practice goes no further back, since she noted something there" {
+  tab = three_stations()
+  tab.click("Remove station")
+  tab.click("Try a practice outcrop")
+  observe(tab, [:red])
+  tab.click(each("Start over", "End practice"))
+  expect tab.is_visible("Practice observations cleared")
+  tab.click("Undo")
+  expect ticked(tab) == ["Fresh", "Red"] and notice(tab) == ""
+  expect saved_traverse(tab).stations.size == 2
 }

@@ -1,5 +1,5 @@
 import test_tabs { BrowserTab, css, open_tab }
-import ../steps { observe, shown }
+import ../steps { add_station, advice_heading, observe, read_log, shown }
 
 with test_tabs
 
@@ -70,4 +70,16 @@ test "a unit that's ruled out gets no warning" {
   expect tab.count(css(".caveat")) == 0
   tab.visit("/?unit={each("Ch", "Oq")}")
   expect tab.is_visible(css("dd .danger")) and tab.count(css(".caveat")) == 0
+}
+
+test "a doubt doesn't pass along a position" {
+  tab = open_tab("/")
+  observe(tab, [:laminated, :brisk_fizz])
+  add_station(tab, "Directly below", [])
+  expect tab.is_visible("One unit fits, by position") and advice_heading(tab) == "Pencil Gill Shale"
+  expect tab.count(css(".caveat")) == 0
+  expect read_log(tab) == [
+    "Station 1 | First station | Fresh | Bedding: laminated Acid: brisk fizz | Withen Siltstone In doubt: no record for acid",
+    "Station 2 | Directly below station 1 | Fresh | Nothing noted | Pencil Gill Shale by position",
+  ]
 }
