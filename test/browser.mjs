@@ -7,7 +7,9 @@ import { createServer } from "node:http";
 import { tmpdir } from "node:os";
 import { extname, join } from "node:path";
 import { setTimeout as sleep } from "node:timers/promises";
+import * as page from "./page.mjs";
 
+const pageHelpers = Object.values(page).join("\n");
 const types = { ".html": "text/html", ".js": "text/javascript", ".css": "text/css", ".svg": "image/svg+xml" };
 
 // Gives `use` the site and a way to launch Chromium. Each launch has the same profile, as on one device.
@@ -76,7 +78,7 @@ function launch(site, profile) {
 
 function tabOf(site, send) {
   async function run(code, ...values) {
-    const expression = `(${code})(...${JSON.stringify(values)})`;
+    const expression = `(() => { ${pageHelpers}; return (${code})(...${JSON.stringify(values)}); })()`;
     return (await send("Runtime.evaluate", { expression, awaitPromise: true, returnByValue: true })).result.value;
   }
 

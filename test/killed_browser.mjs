@@ -3,7 +3,8 @@
 import assert from "node:assert/strict";
 import { setTimeout as sleep } from "node:timers/promises";
 import { until, withDevice } from "./browser.mjs";
-import { click, readRegister, station } from "./register.mjs";
+import { click } from "./page.mjs";
+import { readRegister, station } from "./register.mjs";
 
 await withDevice(async (site, launch) => {
   const browser = launch();

@@ -3,6 +3,7 @@
 // takes, and where the printed log's pages break.
 import assert from "node:assert/strict";
 import { withDevice } from "./browser.mjs";
+import { click, nextFrame, storeTraverse, textsOf } from "./page.mjs";
 
 // Few readings leave many units, which is the most work. The rows have several heights.
 function largestTraverse() {
@@ -13,7 +14,7 @@ function largestTraverse() {
     notes: { readings: ["gray", "barren", "no_pull"].slice(at % 3), surface: "weathered" },
     position: at === 0 ? "unknown" : positions[at % 5],
   }));
-  return JSON.stringify({ stations, open_index: 50 });
+  return { stations, open_index: 50 };
 }
 
 async function timeEachChoice() {
@@ -21,7 +22,7 @@ async function timeEachChoice() {
   for (const choice of document.querySelectorAll(".option input:not(:checked)")) {
     const start = performance.now();
     choice.click();
-    await new Promise((resolve) => requestAnimationFrame(resolve));
+    await nextFrame();
     times.push(performance.now() - start);
   }
   return times.sort((a, b) => a - b);
@@ -29,14 +30,12 @@ async function timeEachChoice() {
 
 // Makes room for one station, and inserts it.
 async function timeInsertion() {
-  const press = async (label) => {
-    [...document.querySelectorAll("#stations button")].find((button) => button.textContent === label).click();
-    await new Promise((resolve) => requestAnimationFrame(resolve));
-  };
-  await press("Remove station");
+  click("Remove station");
+  await nextFrame();
   const start = performance.now();
-  await press("Insert station");
-  return { time: performance.now() - start, heading: document.querySelector("#open-station").textContent };
+  click("Insert station");
+  await nextFrame();
+  return { time: performance.now() - start, heading: textsOf("#open-station")[0] };
 }
 
 // A tagged PDF has a tree of the page's elements, whose leaves say which page they're drawn on.
@@ -51,7 +50,7 @@ function pagesOfEachRow(pdf) {
 await withDevice(async (site, launch) => {
   const tab = await launch().openTab();
   await tab.visit("/");
-  await tab.run((saved) => localStorage.setItem("traverse", saved), largestTraverse());
+  await tab.run(storeTraverse, largestTraverse());
 
   await tab.visit("/?page=log", ".finding");
   const { data } = await tab.send("Page.printToPDF", { generateTaggedPDF: true });

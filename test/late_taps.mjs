@@ -5,6 +5,7 @@ import assert from "node:assert/strict";
 import { setTimeout as sleep } from "node:timers/promises";
 import { isDeepStrictEqual } from "node:util";
 import { withDevice } from "./browser.mjs";
+import { textsOf } from "./page.mjs";
 import { openPhone } from "./phone.mjs";
 import { station, threeStations } from "./register.mjs";
 
@@ -21,8 +22,7 @@ const screens = [
   [threeStations, ["Traverse log"], "main > nav .ghost:first-child:has(svg), tr:first-child .row-link"],
 ];
 
-// These run in the page. The first gives a text by which each control can be found.
-const namesOf = (selector) => [...document.querySelectorAll(selector)].map((control) => control.textContent);
+// This runs in the page.
 const isUnderFingerStill = ({ x, y }) => {
   const before = window.underFinger;
   window.underFinger = document.elementFromPoint(x, y).closest("a, button, label");
@@ -41,7 +41,7 @@ await withDevice(async (site, launch) => {
     };
 
     await open();
-    const names = await phone.run(namesOf, selector);
+    const names = await phone.run(textsOf, selector);
     assert(names.length > 0, `nothing matches ${selector}`);
     for (const [i, name] of names.entries()) {
       if (i > 0) await open();

@@ -7,9 +7,9 @@ import { tmpdir } from "node:os";
 import { join } from "node:path";
 import { setTimeout as sleep } from "node:timers/promises";
 import { until, withDevice } from "./browser.mjs";
-import { click, readRegister, threeStations } from "./register.mjs";
+import { click, storeTraverse, textsOf } from "./page.mjs";
+import { readRegister, threeStations } from "./register.mjs";
 
-const textsOf = (selector) => [...document.querySelectorAll(selector)].map((element) => element.textContent);
 const hasWorker = async () => (await navigator.serviceWorker.getRegistration())?.active?.state === "activated";
 
 // Builds the page again with another heading, and gives the folder that the site is in.
@@ -27,7 +27,7 @@ async function buildNewerVersion(project) {
 async function tryWithNoSignal(site, launch, newerVersion) {
   const tab = await launch().openTab();
   await tab.visit("/");
-  await tab.run((saved) => localStorage.setItem("traverse", saved), JSON.stringify(threeStations));
+  await tab.run(storeTraverse, threeStations);
   await until(() => tab.run(hasWorker), "the page has been kept");
   site.hasSignal = false;
 

@@ -1,5 +1,6 @@
 // A tab on an emulated touch phone, for the scripts beside this file.
 import { setTimeout as sleep } from "node:timers/promises";
+import { storeTraverse } from "./page.mjs";
 import { readRegister } from "./register.mjs";
 
 // This runs in the page, and gives a point that's `across` the way along a control.
@@ -40,9 +41,9 @@ export async function openPhone(browser) {
     await tab.send("Emulation.setDeviceMetricsOverride", { width: 390, height, deviceScaleFactor: 1, mobile: true });
     await tab.run((saved) => {
       for (const key of ["practice", "practice-notes", "kit"]) localStorage.removeItem(key);
-      localStorage.setItem("traverse", saved);
+      storeTraverse(saved);
       scrollTo({ top: 0, behavior: "instant" });
-    }, JSON.stringify(traverse));
+    }, traverse);
     await tab.visit("/");
   }
 

@@ -1,4 +1,6 @@
 // What the scripts beside this file put in the register, and read from it.
+import { textsOf } from "./page.mjs";
+
 export function station(number, readings, position = "unknown") {
   return { number, label: "", notes: { readings, surface: "fresh" }, position };
 }
@@ -9,21 +11,16 @@ export const threeStations = {
   open_index: 2,
 };
 
-// These two run in the page.
-export function click(label) {
-  [...document.querySelectorAll("button, .option .name")].find((control) => control.textContent === label).click();
-}
-
+// This runs in the page.
 export function readRegister() {
-  const texts = (selector) => [...document.querySelectorAll(selector)].map((element) => element.textContent);
   return {
     stations: [...document.querySelectorAll("#stations option")].map((option) => option.value).join(" "),
-    open: texts("#open-station").join(""),
-    ticked: texts(".option:not(.untried) input:checked + .name").join(", "),
-    units: texts(".candidate .code").length,
-    advice: texts("#advice h2").join(""),
-    notice: texts(".toast").join(""),
-    question: texts("dialog").join(""),
+    open: textsOf("#open-station").join(""),
+    ticked: textsOf(".option:not(.untried) input:checked + .name").join(", "),
+    units: textsOf(".candidate .code").length,
+    advice: textsOf("#advice h2").join(""),
+    notice: textsOf(".toast").join(""),
+    question: textsOf("dialog").join(""),
     address: location.search,
   };
 }
