@@ -1,5 +1,4 @@
 // The student's traverse and kit, which the browser keeps between visits.
-import storage
 import widgets/toasts
 import ./district/catalog
 import ./rules/correlation { evidence_at }
@@ -12,27 +11,14 @@ import ./rules/outcrop { invent }
 import ./rules/position { Position }
 import ./rules/recheck
 import ./rules/traverse { Traverse, max_stations }
-import ./spare
+import ./saving
 import ./wording
 
-live saved_traverse =
-  storage.slot<Traverse?>("traverse", none, on.outside_change: offer_undo.stop())
+live saved = saving.saved_work(on.outside_change: offer_undo.stop())
 
-// The page saved just this before it had stations. It's station 1 until a traverse is saved.
-live lone_notes = storage.slot("notes", Notes())
-
-// Practice has notes of its own, so that it can't write over what she saw in the field.
-live practice_notes = storage.slot("practice-notes", Notes(), on.outside_change: offer_undo.stop())
-live saved_kit = storage.slot<List<Tool>>("kit", Tool.all)
-live saved_seed = storage.slot<u32?>("practice", none, on.outside_change: offer_undo.stop())
-
-pub live traverse = @saved_traverse.value
-  else Traverse(if @saved_traverse.is_unreadable { Notes() } else { @lone_notes.value })
-
-pub live is_unreadable =
-  @saved_traverse.is_unreadable or (@saved_traverse.value is none and @lone_notes.is_unreadable)
-
-pub live is_unsaved = @saved_traverse.has_failed or spare.has_failed
+pub live traverse = @saved.traverse
+pub live is_unreadable = @saved.is_unreadable
+pub live is_unsaved = @saved.is_unsaved
 live open_number = @traverse.open_station().number
 
 // The station that the register speaks of. In practice there's none.
@@ -44,9 +30,9 @@ pub live previous_number = if @practice_seed is none {
   none
 }
 
-pub live notes = @station?.notes else @practice_notes.value
-pub live kit = @saved_kit.value
-pub live practice_seed = @saved_seed.value
+pub live notes = @station?.notes else @saved.practice_notes.value
+pub live kit = @saved.kit.value
+pub live practice_seed = @saved.practice_seed.value
 pub live practice = @practice_seed.map(seed => invent(catalog.units, seed))
 
 pub live evidence = if @practice_seed is none {
@@ -63,46 +49,50 @@ pub live rechecks = recheck.rechecks(catalog.units, @evidence)
 pub fn choose(choice: Choice) {
   offer_undo.stop()  // Undo would now erase this choice.
   if @station?.number is some(number) {
-    change_traverse(it => it.choose(number, choice))
+    @saved.change_traverse(it => it.choose(number, choice))
   } else {
-    @practice_notes.change(it => it = it.after(choice))
+    @saved.practice_notes.change(it => it = it.after(choice))
   }
 }
 
 pub fn withdraw(doubted: [Observation]) {
   offer_undo.stop()
   if @station?.number is some(number) {
-    change_traverse(it => it.withdraw(number, doubted))
+    @saved.change_traverse(it => it.withdraw(number, doubted))
   } else {
-    @practice_notes.change(it => it = it.without(readings_among(doubted)))
+    @saved.practice_notes.change(it => it = it.without(readings_among(doubted)))
   }
 }
 
 pub fn set_position(position: Position, against: Int) {
   offer_undo.stop()
   number = @open_number
-  change_traverse(it => it.set_position(number, against, position))
+  @saved.change_traverse(it => it.set_position(number, against, position))
 }
 
 pub fn set_label(label: Text) {
   offer_undo.stop()
   number = @open_number
-  change_traverse(it => it.set_label(number, label))
+  @saved.change_traverse(it => it.set_label(number, label))
 }
 
 // The log can be reached by its address during practice, so this may have to end that.
 pub fn open_station(number: Int) {
   if @practice_seed is not none { go_to_outcrop(none) }
-  change_traverse(it => it.open(number))
+  @saved.change_traverse(it => it.open(number))
 }
 
 pub fn add_station() {
-  if change_traverse(it => it.add_station()) { offer_undo.stop() } else { say_traverse_is_full() }
+  if @saved.change_traverse(it => it.add_station()) {
+    offer_undo.stop()
+  } else {
+    say_traverse_is_full()
+  }
 }
 
 pub fn insert_station() {
   number = @open_number
-  (before, insertion) = change_traverse(it => {
+  (before, insertion) = @saved.change_traverse(it => {
     was = copy it
     (was, it.insert_before(number))
   })
@@ -143,15 +133,15 @@ pub fn go_to_outcrop(seed: u32?) {
   if @practice_seed is some(left) {
     clear_practice(left, is_leaving: true)
   } else {
-    @practice_notes.set(Notes())
+    @saved.practice_notes.set(Notes())
   }
 
-  @saved_seed.set(seed)
+  @saved.practice_seed.set(seed)
 }
 
 // A press that clears nothing leaves any earlier offer of Undo standing.
 fn clear(press: Press, change: pure fn(edit Traverse)) {
-  before = change_traverse(it => {
+  before = @saved.change_traverse(it => {
     was = copy it
     change(edit it)
     was
@@ -164,7 +154,7 @@ fn clear_practice(seed: u32, is_leaving: Bool) {
   if @notes == Notes() { return }
   @undoable = History()
   @cleared_practice = ClearedPractice { seed, notes: @notes, is_leaving }
-  @practice_notes.set(Notes())
+  @saved.practice_notes.set(Notes())
   offer_undo()
 }
 
@@ -188,48 +178,29 @@ action offer_undo() {
   while not @undoable.steps.is_empty() {
     if not await toasts.show_with_button(wording.undoable(@undoable.steps), "Undo") { return }
     step = @undoable.pop() else panic("each change to the history restarts the offer")
-    if has_new_practice_notes() or not change_traverse(it => step.undo(edit it)) {
+    if has_new_practice_notes() or not @saved.change_traverse(it => step.undo(edit it)) {
       return say_undo_is_too_late()
     }
 
-    @saved_seed.set(none)
+    @saved.practice_seed.set(none)
   }
 
   cleared = @cleared_practice else return
   if not await toasts.show_with_button("Practice observations cleared", "Undo") { return }
   if has_new_practice_notes() { return say_undo_is_too_late() }
-  @saved_seed.set(cleared.seed)
-  @practice_notes.set(cleared.notes)
+  @saved.practice_seed.set(cleared.seed)
+  @saved.practice_notes.set(cleared.notes)
 }
 
 // A tab that was frozen may not have heard of another's.
 fn has_new_practice_notes() -> Bool {
-  @saved_seed.read_again()
-  @practice_notes.read_again()
+  @saved.practice_seed.read_again()
+  @saved.practice_notes.read_again()
   @practice_seed is not none and @notes != Notes()
 }
 
 fn say_undo_is_too_late() {
   toasts.show("Nothing was undone, since another tab has noted something.", kind: :warning)
-}
-
-fn change_traverse<R: Owned>(change: pure fn(edit Traverse) -> R) -> R {
-  shown = copy @traverse
-  answer = @saved_traverse.change(saved => {
-    var newest = saved.take() else shown
-    outcome = change(edit newest)
-    saved = newest
-    outcome
-  })
-
-  if not @saved_traverse.has_failed { spare.keep(@traverse) }
-  answer
-}
-
-// Puts back what a crash took.
-pub fn restore(recovered: Traverse) {
-  offer_undo.stop()
-  @saved_traverse.set(copy recovered)
 }
 
 pub fn count_after(choice: Choice) -> Size { narrowing.count_after(@placed, @notes, choice) }
@@ -239,7 +210,7 @@ pub fn position_counts() -> List<Int> {
 }
 
 pub fn set_packed(tool: Tool, is_packed: Bool) {
-  @saved_kit.change(tools => {
+  @saved.kit.change(tools => {
     tools.retain(other => other != tool)
     if is_packed { tools.push(tool) }
   })
