@@ -1,7 +1,6 @@
 // Phrases that several views share.
 import ./rules/evidence { Observation }
 import ./rules/field_tests { Reading }
-import ./rules/history { Press, Step }
 import ./rules/position { Position }
 import ./rules/unit { Unit }
 
@@ -39,34 +38,3 @@ pub fn subject(observation: Observation) -> Text {
 }
 
 pub fn subjects(observations: [Observation]) -> Text { observations.map(subject).join(" and ") }
-
-// The notice of the newest press, which also names each position that an earlier insertion cleared.
-pub fn undoable(steps: [Step]) -> Text {
-  newest = outcome(steps[steps.size - 1].press)
-  owners = steps[..steps.size - 1].filter_map(step => match step.press {
-    :insertion(_, following, true) => some("station {following}'s")
-    else => none
-  })
-
-  match owners {
-    [] => newest
-    [owner] => "{newest}. After an earlier insertion, {owner} position is now Not known"
-    else => {
-      last = owners.size - 1
-      listed = "{owners[..last].join(", ")} and {owners[last]}"
-      "{newest}. After earlier insertions, {listed} positions are now Not known"
-    }
-  }
-}
-
-fn outcome(press: Press) -> Text {
-  match press {
-    :insertion(number, following, has_cleared_position) => {
-      loss = if has_cleared_position { ", whose position is now Not known" } else { "" }
-      "Station {number} inserted before station {following}{loss}"
-    }
-    :removal(number) => "Station {number} removed"
-    :start_over => "Observations cleared"
-    :new_traverse => "Traverse cleared"
-  }
-}
