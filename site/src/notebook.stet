@@ -1,15 +1,13 @@
-// The student's traverse and kit, which the browser keeps between visits.
+// The student's traverse, kit and practice, and each change that she can make to them. saving.stet
+// keeps them, and findings.stet says what they show.
 import widgets/toasts
 import ./district/catalog
-import ./rules/correlation { evidence_at }
-import ./rules/evidence { Evidence, Observation, readings_among }
+import ./rules/evidence { Observation, readings_among }
 import ./rules/field_tests { Tool }
 import ./rules/history { PracticeStep, Press, Step, TraverseStep }
-import ./rules/narrowing
 import ./rules/notes { Choice, Notes }
 import ./rules/outcrop { invent }
 import ./rules/position { Position }
-import ./rules/recheck
 import ./rules/traverse { Traverse, max_stations }
 import ./saving
 import ./undo
@@ -35,17 +33,6 @@ pub live notes = @station?.notes else @saved.practice_notes.value
 pub live kit = @saved.kit.value
 pub live practice_seed = @saved.practice_seed.value
 pub live practice = @practice_seed.map(seed => invent(catalog.units, seed))
-
-pub live evidence = if @practice_seed is none {
-  evidence_at(catalog.units, @traverse.stations, @traverse.open_index)
-} else {
-  Evidence { notes: @notes }
-}
-
-pub live placed = @evidence.placed(catalog.units)
-pub live candidates = @evidence.candidates(catalog.units)
-pub live is_settled_by_position = @evidence.is_settled_by_position(catalog.units)
-pub live rechecks = recheck.rechecks(catalog.units, @evidence)
 
 // Noting something. Undo would erase the note, so these end its offer.
 
@@ -165,12 +152,6 @@ fn say_traverse_is_full() {
 pub fn open_station(number: Int) {
   if @practice_seed is not none { go_to_outcrop(none) }
   @saved.change_traverse(it => it.open(number))
-}
-
-pub fn count_after(choice: Choice) -> Size { narrowing.count_after(@placed, @notes, choice) }
-
-pub fn position_counts() -> List<Int> {
-  correlation.position_counts(catalog.units, @traverse.stations, @traverse.open_index)
 }
 
 pub fn set_packed(tool: Tool, is_packed: Bool) {

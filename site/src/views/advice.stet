@@ -1,5 +1,6 @@
 // What to do next, given how many units still fit.
 import ../drawing/hatching { Swatch }
+import ../findings
 import ../notebook
 import ../rules/field_tests { FieldTest, Reading }
 import ../rules/narrowing { candidates }
@@ -15,11 +16,11 @@ pub view Advice() {
   <section
     id="advice"
     class="advice"
-    class.stuck={notebook.candidates.is_empty()}
+    class.stuck={findings.candidates.is_empty()}
     aria-label="Advice"
     tabindex="-1"
   >
-    match notebook.candidates {
+    match findings.candidates {
       [] => <NothingFits/>
       [unit] => <Identified unit={unit}/>
       else => <Undecided/>
@@ -30,7 +31,7 @@ pub view Advice() {
 view Identified(unit: Unit) {
   <p class="eyebrow">
     "One unit fits"
-    if notebook.is_settled_by_position { ", by position" }
+    if findings.is_settled_by_position { ", by position" }
   </p>
   <div class="identified"><Swatch unit={unit}/><h2>{unit.name}</h2></div>
   <Caveats unit={unit} notes={notebook.notes}/>
@@ -40,16 +41,16 @@ view Identified(unit: Unit) {
 }
 
 view Undecided() {
-  if best_test(notebook.placed, notebook.notes, notebook.kit) is some(test) {
+  if best_test(findings.placed, notebook.notes, notebook.kit) is some(test) {
     <Suggestion test={test}/>
   } else {
     <p class="eyebrow">"No test left"</p>
-    <h2>"Nothing you can try separates these {notebook.candidates.size}"</h2>
+    <h2>"Nothing you can try separates these {findings.candidates.size}"</h2>
     <p>"Look for each one's field mark, or walk to a contact and identify the unit next to it."</p>
     if notebook.station is not none {
       <p>"You can note the next outcrop as a station, with how it lies against the one before."</p>
     }
-    for unit in notebook.candidates {
+    for unit in findings.candidates {
       <p class="field-mark">
         <strong><SheetLink unit={unit} place={:advice}>{unit.name}</SheetLink>": "</strong>
         {unit.field_mark}
@@ -57,15 +58,15 @@ view Undecided() {
       </p>
     }
   }
-  if missed_test(notebook.placed, notebook.notes, notebook.kit) is some(test)
+  if missed_test(findings.placed, notebook.notes, notebook.kit) is some(test)
       and test.tool is some(tool) {
     <p class="missed">"With {tool.phrase}, the {test.label.lower_ascii()} test would do better."</p>
   }
 }
 
 view Suggestion(test: FieldTest) {
-  live most = most_left(notebook.placed, notebook.notes, test)
-  live remaining = notebook.candidates.size
+  live most = most_left(findings.placed, notebook.notes, test)
+  live remaining = findings.candidates.size
 
   <p class="eyebrow">"Best next test · {test.label}"</p>
   <h2>{test.prompt}</h2>
@@ -84,7 +85,7 @@ view Suggestion(test: FieldTest) {
 }
 
 view Outcome(reading: Reading) {
-  live left = candidates(notebook.placed, notebook.notes.after(:reading(reading)))
+  live left = candidates(findings.placed, notebook.notes.after(:reading(reading)))
 
   <button class="plain outcome" on.click={notebook.choose(:reading(reading))}>
     <span class="result"><span class="name">{reading.label}</span><Hint reading={reading}/></span>

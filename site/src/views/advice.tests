@@ -113,7 +113,7 @@ test "with no test left she's told that she can note another station, except in 
 }
 
 // What the advice and the sheet say of the one unit that fits.
-fn findings(tab: BrowserTab) -> List<Text> {
+fn verdicts(tab: BrowserTab) -> List<Text> {
   advised = tab.texts(css("#advice :is(.eyebrow, h2)"))
   tab.click("Open its survey sheet")
   verdict = tab.texts(css("dl > :last-child dd"))
@@ -128,9 +128,9 @@ test "the advice and the sheet say by position, until the station's own observat
   add_station(tab, "Directly above", [:coarse])
   (advised, verdict) =
     ("One unit fits, by position", "Fits your observations, singled out by position")
-  expect findings(tab) == [advised, "Quernby Grit", verdict]
+  expect verdicts(tab) == [advised, "Quernby Grit", verdict]
   open_station(tab, 1)
-  expect findings(tab) == [advised, "Lantern Shale", verdict]
+  expect verdicts(tab) == [advised, "Lantern Shale", verdict]
   observe(tab, [:shells])
-  expect findings(tab) == ["One unit fits", "Lantern Shale", "Fits your observations"]
+  expect verdicts(tab) == ["One unit fits", "Lantern Shale", "Fits your observations"]
 }

@@ -1,6 +1,7 @@
 // The units that still fit, and why each of the others doesn't.
 import ../district/catalog
 import ../drawing/hatching { Swatch }
+import ../findings
 import ../notebook
 import ../rules/unit { Unit }
 import ../wording
@@ -8,19 +9,19 @@ import ./caveats { Caveats }
 import ./sheet_link { SheetLink }
 
 pub view Candidates() {
-  live ruled_out = catalog.units.filter(unit => not notebook.evidence.fits(unit))
+  live ruled_out = catalog.units.filter(unit => not findings.evidence.fits(unit))
 
   <section id="candidates" aria-label="Candidates" tabindex="-1">
     <header class="ruled-heading">
       <h2 id="tally" aria-live="polite">
-        {wording.tally(notebook.candidates.size, catalog.units.size)}
+        {wording.tally(findings.candidates.size, catalog.units.size)}
       </h2>
     </header>
-    if notebook.candidates.is_empty() {
+    if findings.candidates.is_empty() {
       <p class="none muted">"No unit in the district matches all of your observations."</p>
     }
     <ul>
-      for unit in notebook.candidates { <Candidate unit={unit}/> }
+      for unit in findings.candidates { <Candidate unit={unit}/> }
     </ul>
     if not @ruled_out.is_empty() {
       <details>
@@ -42,7 +43,7 @@ view Candidate(unit: Unit) {
 
 view RuledOut(unit: Unit) {
   <Entry unit={unit} class="ruled-out">
-    for observation in notebook.evidence.against(unit) key wording.subject(observation) {
+    for observation in findings.evidence.against(unit) key wording.subject(observation) {
       <small>{wording.reason(unit, observation)}</small>
     }
   </Entry>

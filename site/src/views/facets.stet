@@ -1,4 +1,5 @@
 // The choices for each test, with how many units each would leave.
+import ../findings
 import ../notebook
 import ../rules/evidence { readings_among }
 import ../rules/field_tests { FieldTest }
@@ -32,8 +33,8 @@ pub view Facets() {
 }
 
 view PositionFacet(station: Station, against: Int) {
-  live counts = notebook.position_counts()
-  live is_suspect = notebook.rechecks
+  live counts = findings.position_counts()
+  live is_suspect = findings.rechecks
     .flat_map(recheck => recheck.observations)
     .any(observation => observation is :position(tie) and tie.station == station.number)
 
@@ -65,7 +66,7 @@ view PositionFacet(station: Station, against: Int) {
 
 view Facet(test: FieldTest) {
   live is_ignored = not notebook.notes.trusts(test)
-  live is_suspect = notebook.rechecks.any(
+  live is_suspect = findings.rechecks.any(
     recheck => readings_among(recheck.observations).any(reading => reading.test == test)
   )
 
@@ -91,7 +92,7 @@ view NoteOption(group: HtmlName, choice: Choice, label: Str) {
   <Option
     group={group}
     label={label}
-    count={notebook.count_after(choice)}
+    count={findings.count_after(choice)}
     is_chosen={notebook.notes.has_chosen(choice)}
     is_blank={choice is :untried(_)}
     on.choose={notebook.choose(choice)}

@@ -1,5 +1,6 @@
 // The advice when no unit fits: which observations to look at again.
 import ../drawing/hatching { Swatch }
+import ../findings
 import ../notebook
 import ../rules/evidence { Observation }
 import ../rules/field_tests { method }
@@ -11,7 +12,7 @@ pub view NothingFits() {
   <p class="eyebrow">"Nothing fits"</p>
   <h2>"Take a second look"</h2>
   <p>"Your observations are kept. These are the smallest changes that would let a unit fit."</p>
-  for recheck in notebook.rechecks key wording.subjects(recheck.observations) {
+  for recheck in findings.rechecks key wording.subjects(recheck.observations) {
     <Suspect recheck={recheck}/>
   }
 }
@@ -41,7 +42,7 @@ view Suspect(recheck: Recheck) {
       </button>
       if recheck.observations is [:reading(only)] and only.test == :color {
         <button class="small" on.click={notebook.choose(:surface(:weathered))}>
-          "It's weathered ({notebook.count_after(:surface(:weathered))})"
+          "It's weathered ({findings.count_after(:surface(:weathered))})"
         </button>
       }
     </div>

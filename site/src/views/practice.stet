@@ -1,6 +1,7 @@
 // An outcrop to identify, for anyone who has none to hand.
 import widgets/tabs
 import ../district/sightings { setting, sighting }
+import ../findings
 import ../notebook
 import ../rules/field_tests { FieldTest }
 import ../rules/outcrop { Outcrop }
@@ -52,10 +53,10 @@ view Answer(outcrop: Outcrop) {
     <p>
       "It's the "
       <SheetLink unit={outcrop.unit} place={:answer}>{outcrop.unit.name}</SheetLink> ". "
-      if notebook.candidates == [outcrop.unit] {
+      if findings.candidates == [outcrop.unit] {
         "Your notes single it out."
-      } else if notebook.candidates.has(outcrop.unit) {
-        "It's one of your {notebook.candidates.size} candidates."
+      } else if findings.candidates.has(outcrop.unit) {
+        "It's one of your {findings.candidates.size} candidates."
       } else {
         "Your notes ruled it out."
       }

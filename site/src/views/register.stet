@@ -1,6 +1,7 @@
 // The main screen, where an outcrop is narrowed down.
 import ../district/catalog
 import ../drawing/cross_section { CrossSection }
+import ../findings
 import ../notebook
 import ../wording
 import ./advice { Advice }
@@ -29,7 +30,7 @@ pub view Register() {
         }
       </button>
     </header>
-    <CrossSection units={catalog.units} candidates={notebook.candidates}/>
+    <CrossSection units={catalog.units} candidates={findings.candidates}/>
     if notebook.station is some(station) { <Stations open={station}/> }
     if notebook.practice is some(outcrop) {
       <Practice key={notebook.practice_seed} outcrop={outcrop}/>
@@ -51,11 +52,11 @@ pub view Register() {
 view JumpBar() {
   <nav class="jump-bar" aria-label="Parts of the register">
     <button class="ghost" on.click={jump_to("advice")}>
-      if notebook.candidates.is_empty() { <span class="danger">"Recheck"</span> } else { "Advice" }
+      if findings.candidates.is_empty() { <span class="danger">"Recheck"</span> } else { "Advice" }
     </button>
     <button class="ghost" on.click={jump_to("observations")}>"Observe"</button>
     <button class="ghost" on.click={jump_to("candidates")}>
-      <strong>{wording.tally(notebook.candidates.size, catalog.units.size)}</strong>
+      <strong>{wording.tally(findings.candidates.size, catalog.units.size)}</strong>
     </button>
   </nav>
 }

@@ -1,6 +1,7 @@
 // A unit's survey sheet.
 import ../district/catalog
 import ../drawing/column { Column }
+import ../findings
 import ../notebook
 import ../rules/doubts { doubts_about }
 import ../rules/lookalike { closest_lookalike }
@@ -62,14 +63,14 @@ view Fact(term: Str, children: view()) {
 }
 
 view Verdict(unit: Unit) {
-  live against = notebook.evidence.against(unit)
+  live against = findings.evidence.against(unit)
 
-  if notebook.evidence.observations().is_empty() {
+  if findings.evidence.observations().is_empty() {
     "Nothing observed yet"
   } else if @against.is_empty() {
     <span class.success={doubts_about(unit, notebook.notes).is_empty()}>
       "Fits your observations"
-      if notebook.is_settled_by_position { ", singled out by position" }
+      if findings.is_settled_by_position { ", singled out by position" }
     </span>
     <Caveats unit={unit} notes={notebook.notes}/>
   } else {
