@@ -11,10 +11,11 @@ const controls = "a, button, label, summary, .band"
 
 data Spot { x: F64, y: F64 }
 
-// A mouse's press has no spot, since the browser says which of its clicks are double.
-data Press { control: Element, spot: Spot?, shown_at: F64? = none }
+// A mouse's click counts as a tap. It has no spot, since the browser says which of its clicks are
+// double.
+data Tap { control: Element, spot: Spot?, shown_at: F64? = none }
 
-var last_press: Press? = none
+var last_tap: Tap? = none
 var is_mouse = true
 
 pub view DoubleTapGuard() {
@@ -22,7 +23,7 @@ pub view DoubleTapGuard() {
     window.on_pointerdown(event => @is_mouse = event.pointer_type == "mouse", capture: true)
 
     // The browser has taken a touch as a scroll, so her next tap is a new one.
-    window.on_pointercancel(_ => forget_press(), capture: true)
+    window.on_pointercancel(_ => forget_tap(), capture: true)
 
     // This is what moves the focus, and opens a select.
     window.on_mousedown(event => {
@@ -30,7 +31,7 @@ pub view DoubleTapGuard() {
     }, capture: true)
 
     window.on_click(event => {
-      if is_second_half(event) { drop(event) } else { note_press(event) }
+      if is_second_half(event) { drop(event) } else { note_tap(event) }
     }, capture: true)
 
     await until false
@@ -39,7 +40,7 @@ pub view DoubleTapGuard() {
 
 // A key's click has a `detail` of 0, and any other's is the number of clicks in a row.
 fn is_second_half(event: MouseEvent) -> Bool {
-  first = @last_press else return false
+  first = @last_tap else return false
   if event.detail == 0 { return false }
   is_in_place = if first.spot is some(spot) {
     (event.client_x - spot.x).hypot(event.client_y - spot.y) <= finger_slip_pixels
@@ -57,23 +58,23 @@ fn drop(event: MouseEvent) {
   event.stop_immediate_propagation()
 }
 
-fn note_press(event: MouseEvent) {
+fn note_tap(event: MouseEvent) {
   if event.detail == 0 { return }
   control = event.target_element?.closest(controls) else return
   spot = if @is_mouse { none } else { some(Spot { x: event.client_x, y: event.client_y }) }
-  time_press(Press { control, spot })
+  time_tap(Tap { control, spot })
 }
 
-action time_press(press: Press) {
+action time_tap(tap: Tap) {
   restart if running
 
-  @last_press = press
+  @last_tap = tap
   _ = await Window.next_frame()
   shown_at = await Window.next_frame()  // The frame before has been painted by now.
-  @last_press = Press { ..press, shown_at }
+  @last_tap = Tap { ..tap, shown_at }
 }
 
-fn forget_press() {
-  time_press.stop()
-  @last_press = none
+fn forget_tap() {
+  time_tap.stop()
+  @last_tap = none
 }

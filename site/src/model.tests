@@ -8,8 +8,8 @@ import ./rules/profile { Record }
 import ./rules/unit { Unit }
 
 // The position of the stop with index `owner`, and the units that it keeps at this outcrop.
-// `station` and `against` are the numbers of that stop and of the one before it.
-pub data Bound { owner: Int, station: Int, against: Int, position: Position, kept: List<Unit> }
+// `station` and `previous` are the numbers of that stop and of the one before it.
+pub data Bound { owner: Int, station: Int, previous: Int, position: Position, kept: List<Unit> }
 
 pub data Model { readings: List<Reading> = [], surface: Surface = :fresh, bounds: List<Bound> = [] }
 
@@ -49,7 +49,7 @@ pub fn Model.noting(self, reading: Reading) -> Model {
 }
 
 // The tests whose readings count against a unit.
-pub fn Model.against(self, unit: Unit) -> List<FieldTest> {
+pub fn Model.tests_against(self, unit: Unit) -> List<FieldTest> {
   believed = if @surface == :weathered { @forgetting([:color]).readings } else { @readings }
   telling = believed.filter(reading => reading != :barren)
   telling.filter(reading => not can_give(unit, reading)).map(reading => reading.test)
@@ -60,25 +60,25 @@ pub fn Model.barring(self, unit: Unit) -> List<Bound> {
 }
 
 pub fn Model.left(self) -> List<Unit> {
-  catalog.units.filter(unit => @against(unit).is_empty() and @barring(unit).is_empty())
+  catalog.units.filter(unit => @tests_against(unit).is_empty() and @barring(unit).is_empty())
 }
 
 // Why a candidate's fit is in doubt, in the page's words.
-pub fn Model.caveats(self, unit: Unit) -> List<Text> {
-  var caveats = List<Text>()
+pub fn Model.doubts(self, unit: Unit) -> List<Text> {
+  var doubts = List<Text>()
   for reading in @readings {
     if record_of(unit, reading.test) is :unrecorded {
-      caveats.push("no record for {reading.test.label.lower_ascii()}")
+      doubts.push("no record for {reading.test.label.lower_ascii()}")
     }
   }
 
   kinds = results_of(:fossils).filter(reading => can_give(unit, reading))
   if @readings.has(:barren) and not kinds.has(:barren) {
     names = kinds.map(kind => kind.label.lower_ascii()).join(" or ")
-    caveats.push("its fossils may have been missed, so look for {names}")
+    doubts.push("its fossils may have been missed, so look for {names}")
   }
 
-  caveats
+  doubts
 }
 
 pub fn Model.counts(self, test: FieldTest) -> List<Int> {
@@ -118,7 +118,7 @@ pub fn Model.mending(self, mistakes: Mistakes) -> Model {
 }
 
 // The fewest observations to forget for a unit to fit, found by forgetting every set in turn.
-pub fn Model.doubts(self) -> List<Mistakes> {
+pub fn Model.rechecks(self) -> List<Mistakes> {
   if not @left().is_empty() { return [] }
   var sets: List<Mistakes> = [Mistakes {}]
   for reading in @readings {
@@ -191,7 +191,7 @@ pub fn model_at(stops: [Stop], at: Int) -> Model {
       model.bounds.push(Bound {
         owner,
         station: stop.number,
-        against: stops[owner - 1].number,
+        previous: stops[owner - 1].number,
         position: stop.position,
         kept: kept_by(stops, owner, at),
       })

@@ -44,16 +44,16 @@ pub fn choose(choice: Choice) {
   }
 }
 
-pub fn withdraw(doubted: [Observation]) {
+pub fn withdraw(withdrawn: [Observation]) {
   if @practice_seed is none {
-    note_at_station((it, number) => it.withdraw(number, doubted))
+    note_at_station((it, number) => it.withdraw(number, withdrawn))
   } else {
-    note_in_practice(it => it.without(readings_among(doubted)))
+    note_in_practice(it => it.without(readings_among(withdrawn)))
   }
 }
 
-pub fn set_position(position: Position, against: Int) {
-  note_at_station((it, number) => it.set_position(number, against, position))
+pub fn set_position(position: Position, previous: Int) {
+  note_at_station((it, number) => it.set_position(number, previous, position))
 }
 
 pub fn set_label(label: Text) { note_at_station((it, number) => it.set_label(number, label)) }

@@ -17,16 +17,16 @@ pub fn reason(unit: Unit, observation: Observation) -> Text {
     :reading(reading) =>
       "{reading.test.label} on record: {unit.profile.record(reading.test).text().lower_ascii()}"
     :position(tie) =>
-      "Station {tie.station}'s position: {lie(tie.position, tie.against).lower_ascii()}"
+      "Station {tie.station}'s position: {lie(tie.position, tie.previous).lower_ascii()}"
   }
 }
 
 // A position against the station with that number.
-pub fn lie(position: Position, against: Int) -> Text {
+pub fn lie(position: Position, previous: Int) -> Text {
   match position {
     :unknown => position.label
-    :same => "Same unit as station {against}"
-    else => "{position.label} station {against}"
+    :same => "Same unit as station {previous}"
+    else => "{position.label} station {previous}"
   }
 }
 

@@ -105,21 +105,21 @@ pub proof fn a_withdrawal_shows_its_units(
   units: [Unit],
   before: Traverse,
   after: Traverse,
-  doubted: [Observation],
+  withdrawn: [Observation],
 ) {
   spec at = before.open_index
   spec evidence = evidence_at(units, before.stations, at)
 
-  require every observation in doubted { evidence.observations().has(observation) }
-  require is_withdrawal(before, after, before.stations[at].number, doubted)
+  require every observation in withdrawn { evidence.observations().has(observation) }
+  require is_withdrawal(before, after, before.stations[at].number, withdrawn)
 
-  claim evidence.without(doubted) == evidence_at(units, after.stations, at)
+  claim evidence.without(withdrawn) == evidence_at(units, after.stations, at)
 
   what_reaches_a_station_stays(units, before.stations, after.stations, at)
   (forward, back) = (sweep_forward(units, before.stations), sweep_back(units, before.stations))
   prove evidence_at(units, after.stations, at) == gather(units, after.stations, forward, back, at)
   withdrawn_positions_leave_no_ties(
-    units, before.stations, after.stations, forward, back, at, doubted,
+    units, before.stations, after.stations, forward, back, at, withdrawn,
   )
 }
 
@@ -132,7 +132,7 @@ pub fn evidence_at(units: [Unit], stations: [Station], at: Int) -> Evidence {
   claim every tie in result.ties {
     any i in max(at, 1)..min(at + 2, stations.size) {
       tie.station == stations[i].number
-        and tie.against == stations[i - 1].number
+        and tie.previous == stations[i - 1].number
         and tie.position == stations[i].position
     }
   }
@@ -209,7 +209,7 @@ fn gather(units: [Unit], stations: [Station], forward: Sweep, back: Sweep, at: I
 fn tie(later: Station, earlier: Station, take codes: List<Text>) -> Tie {
   Tie {
     station: later.number,
-    against: earlier.number,
+    previous: earlier.number,
     position: later.position,
     allowed_codes: codes,
   }

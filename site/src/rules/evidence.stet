@@ -6,8 +6,9 @@ import ./notes { Notes }
 import ./position { Position }
 import ./unit { Unit }
 
-// The position of one station against another, by their numbers, as it bears on one of the two.
-pub data Tie { station: Int, against: Int, position: Position, allowed_codes: List<Text> }
+// The position of a station against the previous one, by their numbers, as it bears on one of the
+// two.
+pub data Tie { station: Int, previous: Int, position: Position, allowed_codes: List<Text> }
 
 pub fn Tie.allows(self, unit: Unit) -> Bool { @allowed_codes.has(unit.code) }
 
@@ -49,7 +50,7 @@ pub fn Evidence.rules_out(self, observation: Observation, unit: Unit) -> Bool {
 }
 
 // The observations that count against a unit.
-pub fn Evidence.against(self, unit: Unit) -> List<Observation> {
+pub fn Evidence.reasons_against(self, unit: Unit) -> List<Observation> {
   claim result.is_empty() == @fits(unit)
   claim every reading: Reading {
     result.has(:reading(reading))
@@ -71,10 +72,10 @@ pub fn Evidence.against(self, unit: Unit) -> List<Observation> {
 }
 
 // What would be left if she withdrew those observations.
-pub fn Evidence.without(self, doubted: [Observation]) -> Evidence {
+pub fn Evidence.without(self, withdrawn: [Observation]) -> Evidence {
   Evidence {
-    notes: @notes.without(readings_among(doubted)),
-    ties: @ties.filter(tie => not doubted.has(:position(tie))),
+    notes: @notes.without(readings_among(withdrawn)),
+    ties: @ties.filter(tie => not withdrawn.has(:position(tie))),
   }
 }
 

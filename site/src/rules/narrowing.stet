@@ -63,7 +63,12 @@ pub proof fn an_honest_reading_keeps_the_unit(
 }
 
 // Nor can it come of withdrawing a reading, or of marking the surface as weathered.
-pub proof fn doubt_loses_no_unit(units: [Unit], notes: Notes, unit: Unit, choice: Choice) {
+pub proof fn withdrawing_or_weathering_keeps_the_unit(
+  units: [Unit],
+  notes: Notes,
+  unit: Unit,
+  choice: Choice,
+) {
   require candidates(units, notes).has(unit)
   require choice is :untried(_) | :surface(:weathered)
   claim candidates(units, notes.after(choice)).has(unit)

@@ -70,13 +70,13 @@ pub fn Notes.after(self, choice: Choice) -> Notes {
 }
 
 // Withdraws those readings, and leaves the rest as they were.
-pub fn Notes.without(self, doubted: [Reading]) -> Notes {
+pub fn Notes.without(self, withdrawn: [Reading]) -> Notes {
   claim result.surface == @surface
   claim every reading: Reading {
-    result.readings.has(reading) == (@readings.has(reading) and not doubted.has(reading))
+    result.readings.has(reading) == (@readings.has(reading) and not withdrawn.has(reading))
   }
 
-  Notes { ..self, readings: @readings.filter(reading => not doubted.has(reading)) }
+  Notes { ..self, readings: @readings.filter(reading => not withdrawn.has(reading)) }
 }
 
 fn Notes.readings_except(self, test: FieldTest) -> List<Reading> {

@@ -42,16 +42,16 @@ test "there's advice just when nothing fits, and following it shows the units pr
   notes = noting(readings)
   expect rechecks(units, Evidence { notes }).is_empty() != candidates(units, notes).is_empty()
   for recheck in rechecks(units, Evidence { notes }) {
-    doubted = readings_among(recheck.observations)
-    rest = noting(notes.readings.filter(reading => not doubted.has(reading)))
+    withdrawn = readings_among(recheck.observations)
+    rest = noting(notes.readings.filter(reading => not withdrawn.has(reading)))
     expect candidates(units, rest) == recheck.units
-    expect notes.without(doubted) == rest
+    expect notes.without(withdrawn) == rest
   }
 }
 
 test "each of a station's two positions counts as one observation" {
-  own = Tie { station: 2, against: 1, position: :same, allowed_codes: ["lime"] }
-  next = Tie { station: 3, against: 2, position: :same, allowed_codes: ["grit", "wacke"] }
+  own = Tie { station: 2, previous: 1, position: :same, allowed_codes: ["lime"] }
+  next = Tie { station: 3, previous: 2, position: :same, allowed_codes: ["grit", "wacke"] }
   found = rechecks(units, Evidence { notes: noting([:red]), ties: [own, next] })
   expect found.map(recheck => codes(recheck.units)) == [["grit", "wacke"], ["lime"], ["sand"]]
   expect found.map(recheck => recheck.observations) == [

@@ -148,35 +148,35 @@ pub fn Traverse.choose(edit self, number: Int, choice: Choice) {
 }
 
 // Withdraws readings that were made at that station, and positions that bear on it.
-pub fn Traverse.withdraw(edit self, number: Int, doubted: [Observation]) {
-  claim is_withdrawal(old self, self, number, doubted)
+pub fn Traverse.withdraw(edit self, number: Int, withdrawn: [Observation]) {
+  claim is_withdrawal(old self, self, number, withdrawn)
 
-  for observation in doubted {
-    if observation is :position(tie) { @set_position(tie.station, tie.against, :unknown) }
+  for observation in withdrawn {
+    if observation is :position(tie) { @set_position(tie.station, tie.previous, :unknown) }
   }
 
   at = @index_of(number) else return
-  @stations[at].notes = @stations[at].notes.without(readings_among(doubted))
+  @stations[at].notes = @stations[at].notes.without(readings_among(withdrawn))
 }
 
 pub spec fn is_withdrawal(
   before: Traverse,
   after: Traverse,
   number: Int,
-  doubted: [Observation],
+  withdrawn: [Observation],
 ) -> Bool {
   after.open_index == before.open_index
     and after.stations.size == before.stations.size
-    and doubted.size <= Size.max_items()
+    and withdrawn.size <= Size.max_items()
     and every i, was in before.stations {
       after.stations[i] == Station {
         ..was,
         notes: if was.number == number {
-          was.notes.without(readings_among(doubted))
+          was.notes.without(readings_among(withdrawn))
         } else {
           was.notes
         },
-        position: if i > 0 and names_position(doubted, was, before.stations[i - 1]) {
+        position: if i > 0 and names_position(withdrawn, was, before.stations[i - 1]) {
           :unknown
         } else {
           was.position
@@ -187,15 +187,15 @@ pub spec fn is_withdrawal(
 
 spec fn names_position(observations: [Observation], later: Station, earlier: Station) -> Bool {
   any observation in observations {
-    observation is :position(tie) and tie.station == later.number and tie.against == earlier.number
+    observation is :position(tie) and tie.station == later.number and tie.previous == earlier.number
   }
 }
 
-// This does nothing unless `against` is still the number of the station before.
-pub fn Traverse.set_position(edit self, number: Int, against: Int, position: Position) {
+// This does nothing unless `previous` is still the number of the station before.
+pub fn Traverse.set_position(edit self, number: Int, previous: Int, position: Position) {
   spec before = old @stations
   spec are_neighbors = any i in 1..before.size {
-    before[i].number == number and before[i - 1].number == against
+    before[i].number == number and before[i - 1].number == previous
   }
 
   claim if are_neighbors {
@@ -205,7 +205,7 @@ pub fn Traverse.set_position(edit self, number: Int, against: Int, position: Pos
   }
 
   at = @index_of(number) else return
-  if at > 0 and @stations[at - 1].number == against { @stations[at].position = position }
+  if at > 0 and @stations[at - 1].number == previous { @stations[at].position = position }
 }
 
 pub fn Traverse.set_label(edit self, number: Int, label: Text) {

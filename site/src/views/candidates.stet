@@ -43,7 +43,7 @@ view Candidate(unit: Unit) {
 
 view RuledOut(unit: Unit) {
   <Entry unit={unit} class="ruled-out">
-    for observation in findings.evidence.against(unit) key wording.subject(observation) {
+    for observation in findings.evidence.reasons_against(unit) key wording.subject(observation) {
       <small>{wording.reason(unit, observation)}</small>
     }
   </Entry>

@@ -24,15 +24,15 @@ pub view Facets() {
           <NoteOption group="surface" choice={:surface(surface)} label={surface.label}/>
         }
       </fieldset>
-      if notebook.station is some(station) and notebook.previous_number is some(against) {
-        <PositionFacet station={station} against={against}/>
+      if notebook.station is some(station) and notebook.previous_number is some(previous) {
+        <PositionFacet station={station} previous={previous}/>
       }
       for test in FieldTest.all { <Facet test={test}/> }
     </div>
   </section>
 }
 
-view PositionFacet(station: Station, against: Int) {
+view PositionFacet(station: Station, previous: Int) {
   live counts = findings.position_counts()
   live is_suspect = findings.rechecks
     .flat_map(recheck => recheck.observations)
@@ -49,7 +49,7 @@ view PositionFacet(station: Station, against: Int) {
       if @is_suspect { <small class="remark">"recheck"</small> }
     </legend>
     <small id="position-help" class="muted">
-      "How this outcrop lies against station {against}. Faults aren't allowed for."
+      "How this outcrop lies against station {previous}. Faults aren't allowed for."
     </small>
     for position in Position.all {
       <Option
@@ -58,7 +58,7 @@ view PositionFacet(station: Station, against: Int) {
         count={@counts[Int(position)]}
         is_chosen={station.position == position}
         is_blank={position == :unknown}
-        on.choose={notebook.set_position(position, against)}
+        on.choose={notebook.set_position(position, previous)}
       />
     }
   </fieldset>

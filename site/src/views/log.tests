@@ -68,7 +68,7 @@ test "the log's results are the model's" {
     [] => "Nothing fits"
     [unit] => unit.name
       + (if stops[at].notes.left().size > 1 { " by position" } else { "" })
-      + stops[at].notes.caveats(unit).map(caveat => " In doubt: {caveat}").join("")
+      + stops[at].notes.doubts(unit).map(doubt => " In doubt: {doubt}").join("")
     several => "{several.size} units: {codes(several).join(", ")}"
   })
 

@@ -15,10 +15,10 @@ pub view NotedSoFar() {
         <strong>"Noted so far, on a {notebook.notes.surface.name} surface"</strong>
         <button class="small" on.click={notebook.start_over()}>"Start over"</button>
       </header>
-      if @position != :unknown and notebook.previous_number is some(against) {
+      if @position != :unknown and notebook.previous_number is some(previous) {
         <Chip
-          text="Position: {wording.lie(@position, against).lower_ascii()}"
-          on.withdraw={notebook.set_position(:unknown, against)}
+          text="Position: {wording.lie(@position, previous).lower_ascii()}"
+          on.withdraw={notebook.set_position(:unknown, previous)}
         />
       }
       for reading in notebook.notes.readings {

@@ -59,6 +59,6 @@ fn as_noted(observation: Observation) -> Text {
 fn how_to_check(observation: Observation) -> Text {
   match observation {
     :reading(reading) => method(reading.test)
-    :position(tie) => "Check which way the beds dip between stations {tie.against} and {tie.station}, and look for a fault."
+    :position(tie) => "Check which way the beds dip between stations {tie.previous} and {tie.station}, and look for a fault."
   }
 }

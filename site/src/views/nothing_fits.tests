@@ -3,7 +3,7 @@ import ../steps { observe, pick, sheets_linked_from_advice, shown, ticked }
 
 with test_tabs
 
-test "when nothing fits, the observations stay and the doubtful ones are flagged" {
+test "when nothing fits, the observations stay and the suspect ones are flagged" {
   tab = open_tab("/")
   observe(tab, [:gray, :conchoidal, :brisk_fizz, :hard])
   expect shown(tab).is_empty() and tab.is_visible("0 of 24 units fit")
@@ -20,7 +20,7 @@ test "when nothing fits, the observations stay and the doubtful ones are flagged
   expect shown(tab) == ["Ct", "Or", "Ot", "Oq"] and tab.count(css(".suspect")) == 0
 }
 
-test "a doubtful color can be put down to weathering, and stays noted" {
+test "a suspect color can be put down to weathering, and stays noted" {
   tab = open_tab("/")
   observe(tab, [:red, :graptolites])
   tab.click("It's weathered (4)")

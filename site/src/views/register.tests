@@ -69,7 +69,7 @@ fn expect_units(tab: BrowserTab, model: Model) {
   if not ruled_out.is_empty() { tab.click("{ruled_out.size} ruled out, and why") }
   expect tab.texts(css(".ruled-out .code")) == codes(ruled_out)
   reasons = ruled_out.flat_map(
-    unit => model.against(unit)
+    unit => model.tests_against(unit)
         .map(test => "{test.label} on record: {record_of(unit, test).text().lower_ascii()}")
       + model.barring(unit).map(reason_from)
   )
@@ -78,7 +78,7 @@ fn expect_units(tab: BrowserTab, model: Model) {
 
 fn reason_from(bound: Bound) -> Text {
   lie = if bound.position == :same { "same unit as" } else { bound.position.label.lower_ascii() }
-  "Station {bound.station}'s position: {lie} station {bound.against}"
+  "Station {bound.station}'s position: {lie} station {bound.previous}"
 }
 
 // Each warning has to follow the name of its own unit.
@@ -87,9 +87,9 @@ fn expect_caveats(tab: BrowserTab, model: Model, kit: [Tool]) {
   left = model.left()
   for unit in left {
     listed.push(unit.name)
-    listed += model.caveats(unit).map(caveat => "Kept: {caveat}")
+    listed += model.doubts(unit).map(doubt => "Kept: {doubt}")
     advised.push(if left.size == 1 { unit.name } else { "{unit.name}:" })
-    advised += model.caveats(unit).map(caveat => "In doubt: {caveat}")
+    advised += model.doubts(unit).map(doubt => "In doubt: {doubt}")
   }
 
   if model.suggestion(kit) is not none { advised.clear() }
@@ -159,15 +159,16 @@ fn expect_missed_tool(tab: BrowserTab, model: Model, kit: [Tool]) {
 }
 
 fn expect_rechecks(tab: BrowserTab, model: Model, at: Int) {
-  doubts = model.doubts()
-  suspects = FieldTest.all.filter(test => doubts.any(doubt => doubt.tests.has(test)))
+  rechecks = model.rechecks()
+  suspects = FieldTest.all.filter(test => rechecks.any(recheck => recheck.tests.has(test)))
   expect FieldTest.all.filter(test => tab.count(css("#facet-{test.name}.suspect")) > 0) == suspects
-  expect tab.is_visible(css("#facet-position.suspect")) == doubts.any(doubt => doubt.owners.has(at))
+  expect tab.is_visible(css("#facet-position.suspect"))
+    == rechecks.any(recheck => recheck.owners.has(at))
 
-  buttons = doubts.map(doubt => withdraw_button(model, doubt))
+  buttons = rechecks.map(recheck => withdraw_button(model, recheck))
   expect tab.texts(css(".recheck button:first-child")).sorted() == buttons.sorted()
   var excuses = List<Text>()
-  if doubts.has(Mistakes { tests: [:color] }) {
+  if rechecks.has(Mistakes { tests: [:color] }) {
     excuses.push("It's weathered ({model.forgetting([:color]).left().size})")
   }
 
@@ -177,21 +178,21 @@ fn expect_rechecks(tab: BrowserTab, model: Model, at: Int) {
 // Presses the last Withdraw button, which has to change nothing but what it names.
 fn expect_withdrawal(tab: BrowserTab, stops: [Stop], at: Int) {
   model = model_at(stops, at)
-  doubt = model.doubts().last() else return
-  tab.click(withdraw_button(model, doubt))
-  expect shown(tab) == codes(model.mending(doubt).left())
+  recheck = model.rechecks().last() else return
+  tab.click(withdraw_button(model, recheck))
+  expect shown(tab) == codes(model.mending(recheck).left())
 
   var mended: List<Stop> = stops
-  mended[at].notes = stops[at].notes.forgetting(doubt.tests)
-  for owner in doubt.owners { mended = placing(mended, owner, :unknown) }
+  mended[at].notes = stops[at].notes.forgetting(recheck.tests)
+  for owner in recheck.owners { mended = placing(mended, owner, :unknown) }
   expect_facets(tab, mended, at)
   expect saved_traverse(tab) == traverse_of(mended, open: stops[at].number)
 }
 
-fn withdraw_button(model: Model, doubt: Mistakes) -> Text {
-  doubted = model.readings.filter(reading => doubt.tests.has(reading.test))
-  misplaced = model.bounds.filter(bound => doubt.owners.has(bound.owner))
-  names = doubted.map(reading => "“{reading.label}”")
+fn withdraw_button(model: Model, recheck: Mistakes) -> Text {
+  misread = model.readings.filter(reading => recheck.tests.has(reading.test))
+  misplaced = model.bounds.filter(bound => recheck.owners.has(bound.owner))
+  names = misread.map(reading => "“{reading.label}”")
     + misplaced.map(bound => "station {bound.station}'s position")
-  "Withdraw {names.join(" and ")} ({model.mending(doubt).left().size})"
+  "Withdraw {names.join(" and ")} ({model.mending(recheck).left().size})"
 }

@@ -63,17 +63,17 @@ view Fact(term: Str, children: view()) {
 }
 
 view Verdict(unit: Unit) {
-  live against = findings.evidence.against(unit)
+  live reasons = findings.evidence.reasons_against(unit)
 
   if findings.evidence.observations().is_empty() {
     "Nothing observed yet"
-  } else if @against.is_empty() {
+  } else if @reasons.is_empty() {
     <span class.success={doubts_about(unit, notebook.notes).is_empty()}>
       "Fits your observations"
       if findings.is_settled_by_position { ", singled out by position" }
     </span>
     <Caveats unit={unit} notes={notebook.notes}/>
   } else {
-    <span class="danger">"Ruled out by {wording.subjects(@against)}"</span>
+    <span class="danger">"Ruled out by {wording.subjects(@reasons)}"</span>
   }
 }

@@ -133,8 +133,8 @@ test "every sheet gives the model's doubts, and still prints on one page" {
   tab.set_printing(true)
   for unit in catalog.units {
     tab.visit("/?unit={unit.code}")
-    caveats = if model.left().has(unit) { model.caveats(unit) } else { [] }
-    expect tab.texts(css("dd .caveat")) == caveats.map(caveat => "In doubt: {caveat}")
+    doubts = if model.left().has(unit) { model.doubts(unit) } else { [] }
+    expect tab.texts(css("dd .caveat")) == doubts.map(doubt => "In doubt: {doubt}")
     expect tab.bounding_box(css("article")).height <= 980
   }
 }

@@ -193,7 +193,7 @@ proof fn withdrawn_positions_leave_no_ties(
   forward: Sweep,
   back: Sweep,
   at: Int,
-  doubted: [Observation],
+  withdrawn: [Observation],
 ) {
   require 0 <= at < before.size and after.size == before.size
   require forward.size == before.size and back.size == before.size
@@ -207,9 +207,9 @@ proof fn withdrawn_positions_leave_no_ties(
   spec evidence = gather(units, before, forward, back, at)
 
   require every tie in evidence.ties {
-    doubted.has(:position(tie))
+    withdrawn.has(:position(tie))
       == (after[if tie.station == before[at].number { at } else { at + 1 }].position == :unknown)
   }
 
-  claim gather(units, after, forward, back, at).ties == evidence.without(doubted).ties
+  claim gather(units, after, forward, back, at).ties == evidence.without(withdrawn).ties
 }
