@@ -6,16 +6,18 @@ import widgets/tooltips
 import ./double_taps { DoubleTapGuard }
 import ./drawing/hatching { Hatchings }
 import ./notebook
+import ./views/focus { restore_focus }
 import ./views/log { LogScreen }
 import ./views/register { Register }
 import ./views/sheet { SheetScreen }
-import ./views/sheet_link { restore_focus }
 
 const config = site.Config {
   base: "./",
   offline: site.Offline { routes: ["", "index.html"], files: ["icon.svg"] },
 }
 
+// The harm would be for one slip to lose a day's stations, since Undo lasts only ten seconds. The
+// claim is here so that it covers every handler on the page, and any that's added later.
 claim before notebook.new_traverse() { dialog.confirm returned true }
 
 view Page() {

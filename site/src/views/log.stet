@@ -1,8 +1,10 @@
 // The log of her traverse, with a row for each station.
 import fields
+import router
 import extra/data_table { Query }
 import ../district/catalog
 import ../drawing/hatching { Swatch }
+import ../links
 import ../notebook
 import ../rules/correlation { evidence_at_each }
 import ../rules/evidence { Evidence }
@@ -10,9 +12,9 @@ import ../rules/notes { Notes }
 import ../rules/traverse { max_stations }
 import ../wording
 import ./caveats { Caveats }
+import ./focus { return_focus_to }
 import ./printable { Printable }
-import ./sheet_link { return_to_station }
-import ./stations { StorageTrouble }
+import ./storage_trouble { StorageTrouble }
 
 pub view LogScreen() {
   <Printable>
@@ -31,6 +33,8 @@ pub view LogScreen() {
   </Printable>
 }
 
+// A table's rows have to be Fields, which Evidence isn't. The table never reads `evidence`, since
+// the cells are drawn below, so it's skipped. A skipped field needs a default, which no row uses.
 data Entry {
   number: Int,
   label: Text,
@@ -82,17 +86,16 @@ view Entries() {
 
 view StationName(number: Int, label: Str) {
   <div>
-    <button
-      class="link row-link"
-      on.click={
-        notebook.open_station(number)
-        return_to_station()
-      }
-    >
-      "Station {number}"
-    </button>
+    <button class="link row-link" on.click={go_to_station(number)}>"Station {number}"</button>
     <span class="label">{label}</span>
   </div>
+}
+
+// Leaves the log for the register, with the focus on that station's heading.
+fn go_to_station(number: Int) {
+  notebook.open_station(number)
+  return_focus_to("#open-station")
+  router.return_to(links.register())
 }
 
 view Readings(evidence: Evidence) {

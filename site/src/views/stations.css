@@ -14,7 +14,6 @@ label { display: flex; flex: 1 1 14rem; align-items: center; gap: 0.5rem; min-wi
 .naming { flex-grow: 2; }
 select, input { flex: 1; width: 0; min-width: 0; max-width: none; text-overflow: ellipsis; }
 .button { border: 1px solid var(--rule); }
-.alert { margin-top: 0.5rem; }
 
 @media (pointer: coarse), (width < 48rem) {
   .row > * { min-height: 2.5rem; }

@@ -1,9 +1,11 @@
 // The controls that open, label, add, insert and remove the stations of her traverse.
 import widgets/dialog
+import ../links
 import ../notebook
 import ../rules/notes { Notes }
 import ../rules/traverse { Station, Traverse }
-import ./sheet_link { LogLink }
+import ./focus { return_focus_to }
+import ./storage_trouble { StorageTrouble }
 
 pub view Stations(open: Station) {
   <section id="stations" aria-label="Stations">
@@ -46,7 +48,14 @@ pub view Stations(open: Station) {
         "Remove station"
       </button>
       <NewTraverse/>
-      <LogLink class="button small">"Traverse log"</LogLink>
+      <a
+        id="link-log"
+        class="button small"
+        href={links.log()}
+        on.click={return_focus_to("#link-log")}
+      >
+        "Traverse log"
+      </a>
     </div>
   </section>
   <StorageTrouble/>
@@ -81,17 +90,5 @@ fn name_of(station: Station) -> Text {
     "Station {station.number}"
   } else {
     "Station {station.number} · {station.label}"
-  }
-}
-
-pub view StorageTrouble() {
-  if notebook.is_unsaved {
-    <p class="alert danger" role="alert">
-      "The traverse couldn't be saved in this browser. Your latest changes will be lost if you close or reload the page."
-    </p>
-  } else if notebook.is_unreadable {
-    <p class="alert danger" role="alert">
-      "The traverse that was saved in this browser can't be read, so this is a new one."
-    </p>
   }
 }
