@@ -38,7 +38,7 @@ kept. So the host shouldn't let browsers cache index.html or sw.js without check
 
 ## Its rules
 
-The owner has settled these, beyond what SPEC.md says. The questions in REVIEWS.md are settled too, as the page behaves.
+The owner has settled these, beyond what SPEC.md says.
 
 - **"None found" rules out no unit,** since fossils are easily missed. It's still an observation, and
   fossils then count as tried, but it's never a reason against a unit or something to recheck. So with a
@@ -208,8 +208,6 @@ These are only tested:
 - That with 100 stations a choice or an insertion answers at once, and no row of the printed log is split between
   pages. test/largest_traverse.mjs tries these on the built site.
 
-The page has been tried only in Chromium, and on phones only by emulation.
-
 ## Where the brief was silent
 
 - The *best* test is the one whose least helpful result leaves the fewest units, since you can check that
@@ -230,8 +228,23 @@ The page has been tried only in Chromium, and on phones only by emulation.
 - "Noted so far" has the open station's own position, but not the following station's.
 - Practice has no link to the log. If you reach it by its address, opening a station ends practice.
 - The notes that an earlier version saved are left in the browser, but ignored once a traverse is saved.
-- A version from before Insert station can't read a traverse whose numbers don't rise. It says so, and at its next
-  save it puts that traverse aside, under "traverse.unread", and begins a new one. So reload any tab that still runs it.
+
+## Limits
+
+- A doubt doesn't pass along a position. A unit that's named by position gets no warning, even if that rests wholly on
+  a doubtful fit at another station.
+- If nothing fits at a station, its neighbor doesn't say that the position between them is ruling nothing out.
+- A recheck never names a reading at another station, so it may blame a position or a reading that's right. Withdrawing
+  gives no notice, and has no Undo.
+- A sheet may tell a unit from its lookalike by fossils alone, and doesn't warn that finding none settles nothing.
+- Removing the highest station frees its number for the next one, though it may already be on a sample bag.
+- The notice of a removal doesn't say that it cleared the following station's position.
+- If a tab fails to save and another tab then changes the traverse, the first saves nothing more, even once there's room.
+  It warns you throughout, and a reload loses what you've noted there since.
+- A tab on a version from before Insert station can't read a traverse whose numbers don't rise. It says that it has
+  begun a new one, but goes on showing the last that it could read, and its next change saves that over the newer one.
+  The newer one is then only in the browser's storage, under "traverse.unread". So reload any such tab.
+- The page has been tried only in Chromium, and on phones only by emulation.
 
 ## The code
 
