@@ -1,7 +1,24 @@
 import test_tabs { css, open_tab, wait }
-import ./steps { observe, pick, shown, three_stations }
+import ./steps { add_station, advice_heading, observe, pick, read_log, shown, three_stations }
 
 with test_tabs
+
+test "the example in README.md runs as shown" {
+  tab = open_tab("/")
+  observe(tab, [:gray, :very_fine])
+  expect shown(tab).size == 13 and advice_heading(tab) == "Break off a piece"
+  tab.click(css(".outcome .name", text: "Conchoidal"))
+  expect shown(tab).size == 5 and advice_heading(tab) == "Try a drop of acid"
+  tab.click(css(".outcome .name", text: "Brisk fizz"))
+  expect tab.is_visible("One unit fits") and advice_heading(tab) == "Dovecote Limestone"
+  add_station(tab, "Directly below", [])
+  expect tab.is_visible("One unit fits, by position")
+  expect advice_heading(tab) == "Millbeck Cementstone"
+  expect read_log(tab) == [
+    "Station 1 | First station | Fresh | Color: gray Grain size: very fine Acid: brisk fizz Fracture: conchoidal | Dovecote Limestone",
+    "Station 2 | Directly below station 1 | Fresh | Nothing noted | Millbeck Cementstone by position",
+  ]
+}
 
 test "observations narrow the catalog to one unit" {
   tab = open_tab("/")
